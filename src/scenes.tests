@@ -1,0 +1,12 @@
+// Helpers for scenes, which run the real server on a simulated network, disk and clock.
+import server/scenarios { TestClient, anonymous, as_user }
+import ./main
+
+pub fn with_server(scene: fn()) { scenarios.run(main.main, scene) }
+
+pub fn sign_up(name: Str) -> TestClient { signed_in("/join", name) }
+pub fn log_in(name: Str) -> TestClient { signed_in("/login", name) }
+
+fn signed_in(path: Str, name: Str) -> TestClient {
+  as_user(name).with_login(anonymous().post(path, "name={name}&password={name}+password", :form))
+}
