@@ -2,18 +2,27 @@
 import server/access_test { Customer }
 import server/request_search
 import server/scenarios
-import ./scenes { log_in, sign_up, with_server }
+import ./scenes { Team, sign_up, with_server }
 
 with scenarios
 
+// One project, with someone in each role, and an editor who is about to be removed.
 fn set_up_customer(name: Str) -> Customer {
-  (owner, spare) = (sign_up(name), log_in(name))
-  Customer { people: [owner], leavers: [(spare, spare.new_request("POST", "/logout", ""))] }
+  team = Team.new(name)
+  spare = sign_up("{name}-spare")
+  spare_id = team.set_role("{name}-spare", "editor").text_at("id")
+  Customer {
+    people: [team.editor, team.translator, team.author],
+    leavers: [(spare, team.editor.new_request("DELETE", "{team.path}/members/{spare_id}", ""))],
+  }
 }
 
 test "no route lets one project's people see or change another project" {
   set_time_limit(5m)
-  access_test.run(with_server, set_up_customer)
+
+  // An owner may put anyone on their own team, by the name that they signed up with.
+  by_name = access_test.Exception.shared_input("POST /projects/:project/members", "name")
+  access_test.run(with_server, set_up_customer, [by_name])
 }
 
 test "no sequence of requests breaks a rule, panics or gets a 500" (seed: request_search.Seed) {

@@ -1,5 +1,6 @@
 // Helpers for scenes, which run the real server on a simulated network, disk and clock.
-import server/scenarios { TestClient, anonymous, as_user }
+import json
+import server/scenarios { Reply, TestClient, anonymous, as_user }
 import ./main
 
 pub fn with_server(scene: fn()) { scenarios.run(main.main, scene) }
@@ -9,4 +10,33 @@ pub fn log_in(name: Str) -> TestClient { signed_in("/login", name) }
 
 fn signed_in(path: Str, name: Str) -> TestClient {
   as_user(name).with_login(anonymous().post(path, "name={name}&password={name}+password", :form))
+}
+
+// A project with one person in each role. The editor owns it, and `path` is its address.
+pub data Team { path: Text, editor: TestClient, translator: TestClient, author: TestClient }
+
+pub fn Team.new(name: Str = "salt") -> Team {
+  editor = sign_up("{name}-editor")
+  project = json.object().put("title", "The {name} road").put("language", "German")
+  id = editor.post("/projects", project.put("role", "editor").finish()).text_at("id")
+  team = Team {
+    path: "/projects/{id}",
+    editor,
+    translator: sign_up("{name}-translator"),
+    author: sign_up("{name}-author"),
+  }
+
+  for role in ["translator", "author"] {
+    expect team.set_role("{name}-{role}", role).status() == 200
+  }
+
+  team
+}
+
+pub fn Team.set_role(self, name: Str, role: Str) -> Reply {
+  @editor.post("{@path}/members", json.object().put("name", name).put("role", role).finish())
+}
+
+pub fn is_refusal(reply: Reply, status: Int, code: Str) -> Bool {
+  reply.status() == status and reply.text_at("error") == code
 }

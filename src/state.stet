@@ -21,5 +21,11 @@ pub State is saved_state.Stored {
       projects.only_owners_changed_projects(before.projects, tx.user_id),
     )
     proved require kept_projects
+
+    kept_teams = tx.keeps_rule(
+      "only the owner chooses the team, though anyone may leave",
+      projects.only_owners_chose_teams(before.projects, tx.user_id),
+    )
+    proved require kept_teams
   }
 }

@@ -24,7 +24,10 @@ fn main() {
   login = Login { name: "ann", password: "a long password" }
   token = api.post_json<Joined>("/join", json.encode(login)).token
   api.auth = web.bearer_from_secret(copy token, url)
-  _ = api.post_json<Created>("/projects", `{"title":"The Salt Road","language":"German"}`)
+  _ = api.post_json<Created>(
+    "/projects",
+    `{"title":"The Salt Road","language":"German","role":"editor"}`,
+  )
 
   // On Windows, :term is a kill.
   stopped = exec.stop(server, :term, 10s)

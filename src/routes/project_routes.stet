@@ -1,20 +1,96 @@
-// Setting up a project.
+// Setting up a project and its team.
+import error
 import json { Json }
 import server/http { Created, Reply, Request, Response, SignedIn }
 import server/verbs { Verbs }
 import ../ids
+import ../paging { Paging }
+import ../projects { Member, Projects, Role, Seat }
 import ../state { database }
 import ../words { Phrase }
 
-pub fn add_routes(edit router: http.Router<Text>) { router.write("POST /projects", create) }
+pub fn add_routes(edit router: http.Router<Text>) {
+  router.write("POST /projects", create)
+  router.read("GET /projects", list)
+  router.read("GET /projects/:project", show)
+  router.read("GET /projects/:project/members", list_team)
+  router.write("POST /projects/:project/members", set_role)
+  router.write("DELETE /projects/:project/members/:id", remove_member)
+}
 
-data NewProject is Json { title: Phrase, language: Phrase }
-data ProjectReply is Json { id: Text, title: Text, language: Text }
+// `role` is the caller's.
+data ProjectReply is Json { id: Text, title: Text, language: Text, role: Role, is_owner: Bool }
+
+fn project_reply(all: Projects, member: Member) -> ProjectReply {
+  project = all.get(member)
+  ProjectReply {
+    id: member.project_id,
+    title: project.title,
+    language: project.language,
+    role: member.role,
+    is_owner: project.owner_id == member.user_id,
+  }
+}
+
+data NewProject is Json { title: Phrase, language: Phrase, role: Role }
 
 fn create(caller: SignedIn<Text>, request: Request, new: NewProject) -> Response {
   id = ids.new()
   database.write(request, caller, (state, tx) => {
-    state.projects.create(tx, id, new.title, new.language)
-    Created(ProjectReply { id, title: new.title, language: new.language }).respond()
+    user = tx.members.get(tx.user_id) else panic("an account is never removed")
+    state.projects.create(tx, id, new.title, new.language, Seat { name: user.name, role: new.role })
+    Created(project_reply(state.projects, state.projects.writer(tx, id))).respond()
+  })
+}
+
+data ProjectPage { projects: List<ProjectReply>, next: Text? }
+ProjectPage is Json { writes_null = true }
+
+fn list(caller: SignedIn<Text>, request: Request, paging: Paging) -> ProjectPage {
+  database.read(request, state => {
+    page = state.projects.page_for(caller, paging, member => project_reply(state.projects, member))
+    ProjectPage { projects: page.items, next: page.next }
+  })
+}
+
+fn show(caller: SignedIn<Text>, request: Request, project: Str) -> ProjectReply {
+  database.read(request, state => {
+    project_reply(state.projects, state.projects.reader(caller, project))
+  })
+}
+
+data MemberReply is Json { id: Text, name: Text, role: Role }
+data TeamReply is Json { members: List<MemberReply> }
+
+fn list_team(caller: SignedIn<Text>, request: Request, project: Str) -> TeamReply {
+  database.read(request, state => {
+    team = state.projects.team(state.projects.reader(caller, project))
+    members = team.map(((id, seat)) => MemberReply { id, name: seat.name, role: seat.role })
+    TeamReply { members: members.sorted_by(member => member.name[..]) }
+  })
+}
+
+data NewRole is Json { name: Text, role: Role }
+
+fn set_role(caller: SignedIn<Text>, request: Request, project: Str, new: NewRole) -> Response {
+  database.write(request, caller, (state, tx) => {
+    by = state.projects.writer(tx, project)
+    user = tx.members.by_name(new.name)
+      else fail error.new(422, "Nobody has signed up with that name.", code: "no_such_user")
+
+    old_role = state.projects.role_of(project, user.id)
+    state.projects.seat(by, user.id, Seat { name: user.name, role: new.role })
+
+    // A repeated write gets its first response, which may show what the new role mustn't see.
+    if old_role is some(role) and role != new.role { tx.withhold_stored_responses(user.id) }
+    http.json_of(200, MemberReply { id: user.id, name: user.name, role: new.role })
+  })
+}
+
+fn remove_member(caller: SignedIn<Text>, request: Request, project: Str, id: Str) -> Response {
+  database.write(request, caller, (state, tx) => {
+    state.projects.unseat(state.projects.writer(tx, project), id)
+    tx.withhold_stored_responses(id)
+    http.empty(204)
   })
 }
