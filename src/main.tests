@@ -1,8 +1,9 @@
 // Tests of the whole server, which find each route by themselves.
 import server/access_test { Customer }
 import server/request_search
-import server/scenarios
-import ./scenes { Team, sign_up, with_server }
+import server/scenarios { anonymous }
+import server/two_worlds
+import ./scenes { proposal, Team, sign_up, with_server }
 
 with scenarios
 
@@ -11,8 +12,13 @@ fn set_up_customer(name: Str) -> Customer {
   team = Team.new(name)
   spare = sign_up("{name}-spare")
   spare_id = team.set_role("{name}-spare", "editor").text_at("id")
+  _ = team.draft("{name} warden", "{name} Wächter", 1, 9)
   Customer {
     people: [team.editor, team.translator, team.author],
+    refused: [
+      (team.author, "GET POST PUT DELETE /projects/:project/drafts/*"),
+      (team.editor, "GET POST PUT DELETE /projects/:project/drafts/*"),
+    ],
     leavers: [(spare, team.editor.new_request("DELETE", "{team.path}/members/{spare_id}", ""))],
   }
 }
@@ -27,4 +33,19 @@ test "no route lets one project's people see or change another project" {
 
 test "no sequence of requests breaks a rule, panics or gets a 500" (seed: request_search.Seed) {
   request_search.run(with_server, seed, set_up_customer)
+}
+
+// This plays in two worlds, and only one has the draft. The others then try every route, and it
+// fails if they're sent anything different.
+test "nobody else can tell that a translator has a draft" {
+  set_time_limit(5m)
+  two_worlds.run(with_server, worlds => {
+    (team, colleague) = (Team.new(), sign_up("colleague"))
+    _ = team.set_role("colleague", "translator")
+    _ = worlds.secretly(
+      owner: team.translator,
+      outsiders: [team.author, team.editor, colleague, anonymous()],
+      () => team.translator.post("{team.path}/drafts", proposal("warden", "Hüter", 1, 9)),
+    )
+  })
 }

@@ -51,6 +51,14 @@ pub check Member {
   pub readonly role: Role,
 }
 
+pub fn Member.require_role(self, role: Role) {
+  claim succeeds == (@role == role)
+
+  if @role != role {
+    fail error.forbidden("Only the {role} role can do that.", code: "wrong_role")
+  }
+}
+
 pub fn Projects.role_of(self, project_id: Str, user_id: Str) -> Role? {
   claim result == @seats.row((project_id, user_id))?.role
 

@@ -40,3 +40,14 @@ pub fn Team.set_role(self, name: Str, role: Str) -> Reply {
 pub fn is_refusal(reply: Reply, status: Int, code: Str) -> Bool {
   reply.status() == status and reply.text_at("error") == code
 }
+
+pub fn proposal(term: Str, text: Str, first: Int, last: Int) -> Text {
+  scope = json.object().put("first", first).put("last", last)
+  json.object().put("term", term).put("text", text).object("scope", scope).finish()
+}
+
+// Has the translator save a draft, and returns its address.
+pub fn Team.draft(self, term: Str, text: Str, first: Int, last: Int) -> Text {
+  saved = @translator.post("{@path}/drafts", proposal(term, text, first, last))
+  "{@path}/drafts/{saved.text_at("id")}"
+}

@@ -2,9 +2,10 @@
 // its own module.
 import server/saved_state { Tx }
 import server/store
+import ./drafts { Drafts }
 import ./projects { Projects }
 
-pub type State { pub projects: Projects = Projects.new() }
+pub type State { pub projects: Projects = Projects.new(), pub drafts: Drafts = Drafts.new() }
 pub State is store.Tables
 
 pub const database = saved_state.Database<State>.new()
@@ -14,7 +15,7 @@ pub State is saved_state.Stored {
 
   // These run after every change, and are proved for every route, including any that's added later.
   fn rules(before: State, after: State, edit tx: Tx) {
-    State { projects } = after  // A new part won't compile until it's listed here.
+    State { projects, drafts } = after  // A new part won't compile until it's listed here.
 
     kept_projects = tx.keeps_rule(
       "only its owner changes a project",
@@ -27,5 +28,11 @@ pub State is saved_state.Stored {
       projects.only_owners_chose_teams(before.projects, tx.user_id),
     )
     proved require kept_teams
+
+    kept_drafts = tx.keeps_rule(
+      "only its translator changes a draft",
+      drafts.only_own_drafts_changed(before.drafts, before.projects, tx.user_id),
+    )
+    proved require kept_drafts
   }
 }

@@ -4,6 +4,9 @@ import unicode
 // A title, a term or its rendering.
 pub type Phrase = Text where is_phrase(it), "must be one line of 1 to 200 characters, and not blank"
 
+// The reason for a choice.
+pub type Note = Text where it.char_count() <= 2_000, "can have up to 2,000 characters"
+
 fn is_phrase(text: Str) -> Bool {
   text.char_count() <= 200
     and not unicode.trim(text).is_empty()
@@ -12,3 +15,10 @@ fn is_phrase(text: Str) -> Bool {
 
 expect is_phrase(each("a", "Grey Warden", "灰の番人", "é".repeat(200)))
 expect not is_phrase(each("", " ", "\u{3000}", "a\nb", "é".repeat(201)))
+
+// Two terms are the same if their keys are. Case, spacing and the way that an accent was typed make
+// no difference.
+pub fn key(phrase: Str) -> Text { unicode.name_key(unicode.words(phrase).join(" ")) }
+
+expect key(each("Grey Warden", " grey  WARDEN ", "grey\u{a0}warden")) == "grey warden"
+expect key("E\u{301}owyn") == key("éowyn") and key("Eowyn") != key("Éowyn")

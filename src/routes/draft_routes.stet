@@ -1,0 +1,72 @@
+// A translator's private drafts.
+import json { Json }
+import server/http { Created, Reply, Request, Response, SignedIn }
+import server/verbs { Verbs }
+import ../ids
+import ../paging { Paging }
+import ../proposal { Proposal }
+import ../scope { Scope }
+import ../state { database }
+
+pub fn add_routes(edit router: http.Router<Text>) {
+  // allow(mass-assignment): a Proposal has only what its translator writes.
+  router.write("POST /projects/:project/drafts", create)
+  router.read("GET /projects/:project/drafts", list)
+  router.read("GET /projects/:project/drafts/:id", show)
+
+  // allow(mass-assignment): a Proposal has only what its translator writes.
+  router.write("PUT /projects/:project/drafts/:id", rewrite)
+  router.write("DELETE /projects/:project/drafts/:id", discard)
+}
+
+data DraftReply is Json { id: Text, term: Text, text: Text, scope: Scope, note: Text }
+
+fn draft_reply(id: Str, draft: Proposal) -> DraftReply {
+  Proposal { term, text, scope, note } = draft
+  DraftReply { id, term, text, scope, note }
+}
+
+fn create(caller: SignedIn<Text>, request: Request, project: Str, draft: Proposal) -> Response {
+  id = ids.new()
+  database.write(request, caller, (state, tx) => {
+    state.drafts.add(state.projects.writer(tx, project), id, draft)
+    Created(draft_reply(id, draft)).respond()
+  })
+}
+
+data DraftPage { drafts: List<DraftReply>, next: Text? }
+DraftPage is Json { writes_null = true }
+
+fn list(caller: SignedIn<Text>, request: Request, project: Str, paging: Paging) -> DraftPage {
+  database.read(request, state => {
+    member = state.projects.reader(caller, project)
+    page = state.drafts.page(member, paging, (id, draft) => some(draft_reply(id, draft)))
+    DraftPage { drafts: page.items, next: page.next }
+  })
+}
+
+fn show(caller: SignedIn<Text>, request: Request, project: Str, id: Str) -> DraftReply {
+  database.read(request, state => {
+    draft_reply(id, state.drafts.get(state.projects.reader(caller, project), id))
+  })
+}
+
+fn rewrite(
+  caller: SignedIn<Text>,
+  request: Request,
+  project: Str,
+  id: Str,
+  draft: Proposal,
+) -> Response {
+  database.write(request, caller, (state, tx) => {
+    state.drafts.replace(state.projects.writer(tx, project), id, draft)
+    http.json_of(200, draft_reply(id, draft))
+  })
+}
+
+fn discard(caller: SignedIn<Text>, request: Request, project: Str, id: Str) -> Response {
+  database.write(request, caller, (state, tx) => {
+    _ = state.drafts.remove(state.projects.writer(tx, project), id)
+    http.empty(204)
+  })
+}
