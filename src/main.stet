@@ -12,12 +12,14 @@ import server/saved_state
 import ./routes/account_routes
 import ./routes/draft_routes
 import ./routes/project_routes
+import ./routes/rendering_routes
 import ./state { database }
 
 fn add_routes(edit router: http.Router<Text>) {
   account_routes.add_routes(edit router)
   project_routes.add_routes(edit router)
   draft_routes.add_routes(edit router)
+  rendering_routes.add_routes(edit router)
   router.health("/healthz", () => true)
 }
 

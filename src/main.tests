@@ -13,6 +13,7 @@ fn set_up_customer(name: Str) -> Customer {
   spare = sign_up("{name}-spare")
   spare_id = team.set_role("{name}-spare", "editor").text_at("id")
   _ = team.draft("{name} warden", "{name} Wächter", 1, 9)
+  _ = team.submit("{name} mist", "{name} Nebel", 1, 9)
   Customer {
     people: [team.editor, team.translator, team.author],
     refused: [
@@ -42,6 +43,7 @@ test "nobody else can tell that a translator has a draft" {
   two_worlds.run(with_server, worlds => {
     (team, colleague) = (Team.new(), sign_up("colleague"))
     _ = team.set_role("colleague", "translator")
+    _ = team.submit("warden", "Wächter", 1, 9)
     _ = worlds.secretly(
       owner: team.translator,
       outsiders: [team.author, team.editor, colleague, anonymous()],

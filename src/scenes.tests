@@ -51,3 +51,9 @@ pub fn Team.draft(self, term: Str, text: Str, first: Int, last: Int) -> Text {
   saved = @translator.post("{@path}/drafts", proposal(term, text, first, last))
   "{@path}/drafts/{saved.text_at("id")}"
 }
+
+// Has the translator draft and submit a rendering, and returns its address.
+pub fn Team.submit(self, term: Str, text: Str, first: Int, last: Int) -> Text {
+  submitted = @translator.post("{@draft(term, text, first, last)}/submit", "")
+  "{@path}/renderings/{submitted.text_at("id")}"
+}

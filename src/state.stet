@@ -3,9 +3,15 @@
 import server/saved_state { Tx }
 import server/store
 import ./drafts { Drafts }
+import ./glossary { Glossary }
 import ./projects { Projects }
 
-pub type State { pub projects: Projects = Projects.new(), pub drafts: Drafts = Drafts.new() }
+pub type State {
+  pub projects: Projects = Projects.new(),
+  pub drafts: Drafts = Drafts.new(),
+  pub glossary: Glossary = Glossary.new(),
+}
+
 pub State is store.Tables
 
 pub const database = saved_state.Database<State>.new()
@@ -15,7 +21,8 @@ pub State is saved_state.Stored {
 
   // These run after every change, and are proved for every route, including any that's added later.
   fn rules(before: State, after: State, edit tx: Tx) {
-    State { projects, drafts } = after  // A new part won't compile until it's listed here.
+    // A new part won't compile until it's listed here.
+    State { projects, drafts, glossary } = after
 
     kept_projects = tx.keeps_rule(
       "only its owner changes a project",
@@ -34,5 +41,17 @@ pub State is saved_state.Stored {
       drafts.only_own_drafts_changed(before.drafts, before.projects, tx.user_id),
     )
     proved require kept_drafts
+
+    kept_wording = tx.keeps_rule(
+      "what was submitted is never reworded or lost",
+      glossary.nothing_was_reworded_or_lost(before.glossary),
+    )
+    proved require kept_wording
+
+    kept_roles = tx.keeps_rule(
+      "only a translator submits",
+      glossary.roles_were_respected(before.glossary, before.projects, tx.user_id),
+    )
+    proved require kept_roles
   }
 }

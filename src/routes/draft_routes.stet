@@ -7,6 +7,7 @@ import ../paging { Paging }
 import ../proposal { Proposal }
 import ../scope { Scope }
 import ../state { database }
+import ./rendering_routes { rendering_reply }
 
 pub fn add_routes(edit router: http.Router<Text>) {
   // allow(mass-assignment): a Proposal has only what its translator writes.
@@ -17,6 +18,7 @@ pub fn add_routes(edit router: http.Router<Text>) {
   // allow(mass-assignment): a Proposal has only what its translator writes.
   router.write("PUT /projects/:project/drafts/:id", rewrite)
   router.write("DELETE /projects/:project/drafts/:id", discard)
+  router.write("POST /projects/:project/drafts/:id/submit", submit)
 }
 
 data DraftReply is Json { id: Text, term: Text, text: Text, scope: Scope, note: Text }
@@ -68,5 +70,14 @@ fn discard(caller: SignedIn<Text>, request: Request, project: Str, id: Str) -> R
   database.write(request, caller, (state, tx) => {
     _ = state.drafts.remove(state.projects.writer(tx, project), id)
     http.empty(204)
+  })
+}
+
+// The draft becomes a rendering with the same id, which the whole project can see.
+fn submit(caller: SignedIn<Text>, request: Request, project: Str, id: Str) -> Response {
+  database.write(request, caller, (state, tx) => {
+    member = state.projects.writer(tx, project)
+    draft = state.drafts.remove(member, id)
+    Created(rendering_reply(id, state.glossary.submit(member, id, draft, tx.now))).respond()
   })
 }

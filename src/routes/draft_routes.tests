@@ -79,3 +79,21 @@ test "a translator who is made an author loses sight of their drafts until they 
     expect team.translator.get(draft).text_at("text") == "Wächter"
   })
 }
+
+test "submitting a draft shows it to the whole project, and fixes its words" {
+  with_server(() => {
+    team = Team.new()
+    draft = team.draft("Warden", "Wächter", 1, 9)
+    rendering = draft.replace("/drafts/", "/renderings/")
+    expect is_refusal(team.author.get(rendering), 404, "not_found")
+    expect is_refusal(team.editor.post("{draft}/submit", ""), 403, "wrong_role")
+
+    submitted = team.translator.post("{draft}/submit", "")
+    expect submitted.status() == 201 and submitted.text_at("text") == "Wächter"
+    expect submitted.text_at("submitted.by") == "salt-translator"
+    for member in [team.author, team.editor] { expect member.get(rendering).body == submitted.body }
+
+    expect team.translator.put(draft, proposal("Warden", "Hüter", 1, 9)).status() == 404
+    expect team.translator.post("{draft}/submit", "").status() == 404
+  })
+}

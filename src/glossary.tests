@@ -1,0 +1,39 @@
+import ./samples { member, sample_teams, warden }
+
+const epoch = Moment.epoch()
+
+fn key_of(id: Str) -> RowKey { ("book", "warden", id) }
+
+fn sample() -> Glossary {
+  var glossary = Glossary.new()
+  _ = glossary.submit(member("translator"), "submitted", warden(1, 9), epoch)
+  glossary
+}
+
+// The routes never break a rule, so only these tests would notice if one were weakened.
+fn is_allowed(user_id: Str, make_edit: fn(edit Glossary)) -> Bool {
+  before = sample()
+  var after = copy before
+  make_edit(edit after)
+  after.nothing_was_reworded_or_lost(before)
+    and after.roles_were_respected(before, sample_teams(), user_id)
+}
+
+// Whether the rules let this user edit the sample's row.
+fn may_edit(user_id: Str, id: Str, make_edit: fn(edit Rendering)) -> Bool {
+  is_allowed(user_id, glossary => { expect glossary.rows.update(key_of(id), make_edit) })
+}
+
+test "the rules let nobody reword or remove a rendering" {
+  user_id = each("translator", "editor", "author")
+  expect not may_edit(user_id, "submitted", row => { row.proposal.text = "Hüter" })
+  expect not may_edit(user_id, "submitted", row => { row.submitted.by = "someone" })
+  expect not is_allowed(user_id, glossary => glossary.rows.remove(key_of("submitted")))
+}
+
+test "the rules let only a translator add a rendering" {
+  user_id = each("translator", "editor", "author", "outsider")
+  row = sample().get(member("editor"), "submitted")
+  expect is_allowed(user_id, glossary => glossary.rows.insert(key_of("new"), row))
+    == (user_id == "translator")
+}
