@@ -4,6 +4,7 @@ import server/store
 import ./projects { Member, Projects }
 import ./proposal { Proposal }
 import ./rendering { Rendering, Stamp }
+import ./scope { Scope }
 import ./words
 
 // A project, the key of a term, and an id. So each term's renderings are next to each other.
@@ -56,7 +57,79 @@ pub fn Glossary.submit(
   rendering
 }
 
+pub fn Glossary.approve(edit self, member: Member, id: Str, now: Moment) -> Rendering {
+  // It's refused only for the reasons that the spec gives.
+  claim every term: Text {
+    if (old self).rows.row((member.project_id, term, id)) is some(wanted) {
+      succeeds
+        == (member.role == :editor
+          and wanted.status() == :submitted
+          and not (old self).has_rival((member.project_id, term, id), wanted.proposal.scope))
+    }
+  }
+
+  member.require_role(:editor)
+  (key, found) = @find(member, id)
+  match found.status() {
+    :submitted => {}
+    :approved => fail error.conflict("It's already approved.", code: "already_approved")
+  }
+
+  if @rival_scope(key, found.proposal.scope) is some(rival) {
+    fail error.conflict(
+      "An approved rendering of this term covers chapters {rival.first} to {rival.last}, which is an overlapping scope of the same length.",
+      code: "scope_tie",
+    )
+  }
+
+  approved = Rendering { ..found, approved: Stamp { by: member.name, at: now } }
+  @rows.put(key, approved)
+  approved
+}
+
+// ## Ties
+
+// The scope of another approved rendering of the same term that would tie with this one.
+fn Glossary.rival_scope(self, key: RowKey, scope: Scope) -> Scope? {
+  claim (result is not none) == @has_rival(key, scope)
+
+  for row in @rows.all().under((key.0, key.1)) {
+    other = row.value()
+    if row.key() != key and other.status() == :approved and other.proposal.scope.ties_with(scope) {
+      prove @rows.row((key.0, key.1, row.key().2)) == other
+      return other.proposal.scope
+    }
+  }
+
+  none
+}
+
+spec fn Glossary.has_rival(self, key: RowKey, scope: Scope) -> Bool {
+  any other_id: Text {
+    other_id != key.2
+      and @rows.row((key.0, key.1, other_id)) is some(other)
+      and other.status() == :approved
+      and other.proposal.scope.ties_with(scope)
+  }
+}
+
+// This is about the whole glossary. It's proved of a new one, and that every change keeps it true.
+pub spec fn Glossary.has_no_ties(self) -> Bool {
+  every key: RowKey {
+    if @rows.row(key) is some(rendering) and rendering.status() == :approved {
+      not @has_rival(key, rendering.proposal.scope)
+    }
+  }
+}
+
 // ## Rules for every change
+
+pub fn Glossary.no_tie_was_approved(self, before: Glossary) -> Bool {
+  @rows.all_changes(before.rows, (key, _, now) => {
+    rendering = now else return true
+    rendering.status() != :approved or @rival_scope(key, rendering.proposal.scope) is none
+  })
+}
 
 pub fn Glossary.nothing_was_reworded_or_lost(self, before: Glossary) -> Bool {
   @rows.all_changes(before.rows, (_, was, now) => {
@@ -70,7 +143,10 @@ pub fn Glossary.roles_were_respected(
   teams: Projects,
   user_id: Str,
 ) -> Bool {
-  @rows.all_changes(before.rows, ((project_id, _, _), was, _) => {
-    was is not none or teams.role_of(project_id, user_id) == :translator
+  @rows.all_changes(before.rows, ((project_id, _, _), was, now) => {
+    role = teams.role_of(project_id, user_id)
+    is_fair_approval = role == :editor and was?.status() == :submitted
+    (was is not none or role == :translator)
+      and (now?.approved == was?.approved or is_fair_approval)
   })
 }

@@ -1,12 +1,16 @@
 import ./samples { member, sample_teams, warden }
 
 const epoch = Moment.epoch()
+const stamp = Stamp { by: "someone", at: epoch }
 
 fn key_of(id: Str) -> RowKey { ("book", "warden", id) }
 
 fn sample() -> Glossary {
   var glossary = Glossary.new()
   _ = glossary.submit(member("translator"), "submitted", warden(1, 9), epoch)
+  _ = glossary.submit(member("translator"), "approved", warden(4, 6), epoch)
+  _ = glossary.approve(member("editor"), "approved", epoch)
+  _ = glossary.submit(member("translator"), "tying", warden(6, 8), epoch)
   glossary
 }
 
@@ -17,6 +21,7 @@ fn is_allowed(user_id: Str, make_edit: fn(edit Glossary)) -> Bool {
   make_edit(edit after)
   after.nothing_was_reworded_or_lost(before)
     and after.roles_were_respected(before, sample_teams(), user_id)
+    and after.no_tie_was_approved(before)
 }
 
 // Whether the rules let this user edit the sample's row.
@@ -36,4 +41,14 @@ test "the rules let only a translator add a rendering" {
   row = sample().get(member("editor"), "submitted")
   expect is_allowed(user_id, glossary => glossary.rows.insert(key_of("new"), row))
     == (user_id == "translator")
+}
+
+test "the rules let only an editor approve, once, and never into a tie" {
+  user_id = each("translator", "editor", "author", "outsider")
+  expect may_edit(user_id, "submitted", row => { row.approved = stamp }) == (user_id == "editor")
+  expect not may_edit(user_id, each("tying", "approved"), row => { row.approved = stamp })
+  expect not may_edit(user_id, "approved", row => { row.approved = none })
+
+  ready_approved = Rendering { proposal: warden(0, 0), submitted: stamp, approved: stamp }
+  expect not is_allowed(user_id, glossary => glossary.rows.insert(key_of("new"), ready_approved))
 }

@@ -14,11 +14,15 @@ fn set_up_customer(name: Str) -> Customer {
   spare_id = team.set_role("{name}-spare", "editor").text_at("id")
   _ = team.draft("{name} warden", "{name} Wächter", 1, 9)
   _ = team.submit("{name} mist", "{name} Nebel", 1, 9)
+  _ = team.submit("{name} mist", "{name} Schleier", 3, 4)  // This ties with the next.
+  _ = team.approved("{name} mist", "{name} Dunst", 2, 3)
   Customer {
     people: [team.editor, team.translator, team.author],
     refused: [
       (team.author, "GET POST PUT DELETE /projects/:project/drafts/*"),
       (team.editor, "GET POST PUT DELETE /projects/:project/drafts/*"),
+      (team.author, "POST /projects/:project/renderings/:id/approve"),
+      (team.translator, "POST /projects/:project/renderings/:id/approve"),
     ],
     leavers: [(spare, team.editor.new_request("DELETE", "{team.path}/members/{spare_id}", ""))],
   }
@@ -43,6 +47,7 @@ test "nobody else can tell that a translator has a draft" {
   two_worlds.run(with_server, worlds => {
     (team, colleague) = (Team.new(), sign_up("colleague"))
     _ = team.set_role("colleague", "translator")
+    _ = team.approved("warden", "Wache", 2, 3)
     _ = team.submit("warden", "Wächter", 1, 9)
     _ = worlds.secretly(
       owner: team.translator,

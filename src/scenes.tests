@@ -57,3 +57,12 @@ pub fn Team.submit(self, term: Str, text: Str, first: Int, last: Int) -> Text {
   submitted = @translator.post("{@draft(term, text, first, last)}/submit", "")
   "{@path}/renderings/{submitted.text_at("id")}"
 }
+
+pub fn Team.approve(self, rendering: Str) -> Reply { @editor.post("{rendering}/approve", "") }
+
+// Takes a rendering from its draft to its approval, and returns its address.
+pub fn Team.approved(self, term: Str, text: Str, first: Int, last: Int) -> Text {
+  rendering = @submit(term, text, first, last)
+  expect @approve(rendering).status() == 200
+  rendering
+}

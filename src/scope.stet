@@ -9,3 +9,25 @@ pub data Scope { first: Chapter, last: Chapter }
   where first <= last, "the first chapter can't be after the last"
 
 pub Scope is Json
+
+pub fn Scope.length(self) -> Int { @last - @first + 1 }
+pub fn Scope.covers(self, chapter: Int) -> Bool { @first <= chapter <= @last }
+
+// Whether there's a chapter for which neither scope would win.
+pub fn Scope.ties_with(self, other: Scope) -> Bool {
+  claim result
+    == (@last - @first == other.last - other.first and any chapter: Int {
+      @first <= chapter <= @last and other.first <= chapter <= other.last
+    })
+
+  // If they share any chapter, they share the later of their first chapters.
+  later_start = max(@first, other.first)
+  @length() == other.length() and @covers(later_start) and other.covers(later_start)
+}
+
+test "scopes tie if they're equally long and share a chapter" {
+  scope = Scope { first: 4, last: 6 }
+  first = each(0..10)
+  expect scope.ties_with(Scope { first, last: first + 2 }) == (2 <= first <= 6)
+  expect not scope.ties_with(Scope { first, last: first + each(0, 1, 3) })
+}

@@ -16,6 +16,8 @@ pub State is store.Tables
 
 pub const database = saved_state.Database<State>.new()
 
+pub proof fn new_state_has_no_ties() { claim State {}.glossary.has_no_ties() }
+
 pub State is saved_state.Stored {
   keeps_members = true
 
@@ -49,9 +51,14 @@ pub State is saved_state.Stored {
     proved require kept_wording
 
     kept_roles = tx.keeps_rule(
-      "only a translator submits",
+      "only a translator submits, and only an editor approves",
       glossary.roles_were_respected(before.glossary, before.projects, tx.user_id),
     )
     proved require kept_roles
+
+    kept_no_ties =
+      tx.keeps_rule("an approval never makes a tie", glossary.no_tie_was_approved(before.glossary))
+    proved require kept_no_ties
+    proved require if before.glossary.has_no_ties() { glossary.has_no_ties() }
   }
 }

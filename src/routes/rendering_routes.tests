@@ -1,0 +1,60 @@
+import tasks
+import server/scenarios
+import ../scenes { Team, is_refusal, with_server }
+
+with scenarios
+
+test "only an editor approves, and only what has been submitted" {
+  with_server(() => {
+    team = Team.new()
+    rendering = team.submit("Warden", "Wächter", 1, 9)
+    for member in [team.translator, team.author] {
+      expect is_refusal(member.post("{rendering}/approve", ""), 403, "wrong_role")
+    }
+
+    draft = team.draft("Warden", "Hüter", 1, 2)
+    expect is_refusal(team.approve(draft.replace("/drafts/", "/renderings/")), 404, "not_found")
+
+    expect team.approve(rendering).text_at("approved.by") == "salt-editor"
+    expect team.author.get(rendering).text_at("status") == "approved"
+    expect is_refusal(team.approve(rendering), 409, "already_approved")
+  })
+}
+
+test "an overlapping scope of equal length is refused, even with the same words" {
+  with_server(() => {
+    team = Team.new()
+    _ = team.approved("Warden", "Wächter", 4, 6)
+    for (term, text, first) in [
+      ("Warden", "Hüter", 2),
+      (" warden", "Hüter", 6),
+      ("Warden", "Wächter", 4),
+    ] {
+      rendering = team.submit(term, text, first, first + 2)
+      refusal = team.approve(rendering)
+      expect is_refusal(refusal, 409, "scope_tie") and refusal.contains("chapters 4 to 6")
+      expect team.editor.get(rendering).text_at("status") == "submitted"
+    }
+  })
+}
+
+test "a scope that only adjoins, or differs in length, term or project, is no tie" {
+  with_server(() => {
+    team = Team.new()
+    for (first, last) in [(4, 6), (1, 3), (7, 9), (4, 7), (5, 6)] {
+      _ = team.approved("Warden", "Wächter", first, last)
+    }
+
+    _ = team.approved("Wardens", "Wächter", 4, 6)
+    _ = Team.new("other").approved("Warden", "Wächter", 4, 6)
+  })
+}
+
+test "of three tying renderings that are approved at once, exactly one succeeds" {
+  with_server(() => {
+    team = Team.new()
+    rivals = [1, 2, 3].map(first => team.submit("Warden", "Wächter", first, first + 2))
+    statuses = simulate(only: [], () => tasks.map_index(3, i => team.approve(rivals[i]).status()))
+    expect statuses.sorted() == [200, 409, 409]
+  })
+}
