@@ -37,6 +37,53 @@ fn Glossary.find(self, member: Member, id: Str) -> (RowKey, Rendering) {
   error.found(@rows.find(it => it.id, (member.project_id, id)))
 }
 
+// The rendering that applies to a term in a chapter, with its id.
+pub fn Glossary.look_up(self, member: Member, term: Str, chapter: Int) -> (Text, Rendering)? {
+  spec shelf = (member.project_id, words.key(term))
+
+  // The answer is one of this term's approved renderings, and covers the chapter.
+  claim if result is some((id, answer)) {
+    @rows.row((shelf.0, shelf.1, id)) == answer and is_in_force(answer, chapter)
+  }
+
+  // If any could apply there's an answer, and every other that could is wider.
+  claim every other_id: Text {
+    if @rows.row((shelf.0, shelf.1, other_id)) is some(other) and is_in_force(other, chapter) {
+      result is some((id, answer))
+        and span(answer) <= span(other)
+        and (if @has_no_ties() and other_id != id { span(answer) < span(other) })
+    }
+  }
+
+  var best: (Text, Rendering)? = none
+  for row in @rows.all().under((member.project_id, words.key(term))) {
+    invariant every seen_id: Text {
+      key = (shelf.0, shelf.1, seen_id)
+      if @rows.row(key) is some(seen) and is_in_force(seen, chapter) {
+        _rest.rows_left().has(key) or (best is some((_, leader)) and span(leader) <= span(seen))
+      }
+    }
+
+    rendering = row.value()
+    scope = rendering.proposal.scope
+    if rendering.status() != :approved or not scope.covers(chapter) { continue }
+    if best is some((_, so_far)) and so_far.proposal.scope.length() <= scope.length() { continue }
+    best = (row.key().2, rendering)
+  }
+
+  best
+}
+
+// These two use the stored fields, and not the code's helpers, so as not to share their mistakes.
+spec fn is_in_force(rendering: Rendering, chapter: Int) -> Bool {
+  rendering.approved is not none
+    and rendering.proposal.scope.first <= chapter <= rendering.proposal.scope.last
+}
+
+spec fn span(rendering: Rendering) -> Int {
+  rendering.proposal.scope.last - rendering.proposal.scope.first
+}
+
 // ## Changing
 
 pub fn Glossary.submit(
@@ -46,6 +93,12 @@ pub fn Glossary.submit(
   take proposal: Proposal,
   now: Moment,
 ) -> Rendering {
+  // It's filed where a lookup of its term will search.
+  claim if succeeds {
+    @rows.row((member.project_id, words.key(result.proposal.term), id)) == result
+      and result.proposal == old proposal
+  }
+
   member.require_role(:translator)
   if @rows.count_under(member.project_id) >= max_renderings {
     fail error.conflict("This project's glossary is full.", code: "too_many_renderings")

@@ -16,6 +16,7 @@ fn set_up_customer(name: Str) -> Customer {
   _ = team.submit("{name} mist", "{name} Nebel", 1, 9)
   _ = team.submit("{name} mist", "{name} Schleier", 3, 4)  // This ties with the next.
   _ = team.approved("{name} mist", "{name} Dunst", 2, 3)
+  expect team.applies("{name} mist", 2) == "{name} Dunst"
   Customer {
     people: [team.editor, team.translator, team.author],
     refused: [
@@ -54,5 +55,6 @@ test "nobody else can tell that a translator has a draft" {
       outsiders: [team.author, team.editor, colleague, anonymous()],
       () => team.translator.post("{team.path}/drafts", proposal("warden", "Hüter", 1, 9)),
     )
+    worlds.also_get([2, 5].map(chapter => "{team.path}/lookup?term=warden&chapter={chapter}"))
   })
 }

@@ -66,3 +66,9 @@ pub fn Team.approved(self, term: Str, text: Str, first: Int, last: Int) -> Text 
   expect @approve(rendering).status() == 200
   rendering
 }
+
+// The words that the author is told apply.
+pub fn Team.applies(self, term: Str, chapter: Int) -> Text? {
+  answer = @author.get("{@path}/lookup?term={term.percent_encode()}&chapter={chapter}")
+  if is_refusal(answer, 404, "no_rendering") { none } else { answer.text_at("text") }
+}

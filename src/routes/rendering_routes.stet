@@ -1,12 +1,15 @@
 // The renderings that everyone on a project can see.
+import error
 import json { Json }
 import server/http { Request, Response, SignedIn }
 import server/verbs { Verbs }
 import ../rendering { Rendering, Stamp, Status }
-import ../scope { Scope }
+import ../scope { Chapter, Scope }
 import ../state { database }
+import ../words { Phrase }
 
 pub fn add_routes(edit router: http.Router<Text>) {
+  router.read("GET /projects/:project/lookup", look_up)
   router.read("GET /projects/:project/renderings/:id", show)
   router.write("POST /projects/:project/renderings/:id/approve", approve)
 }
@@ -36,6 +39,23 @@ pub fn rendering_reply(id: Str, rendering: Rendering) -> RenderingReply {
     submitted,
     approved,
   }
+}
+
+data Question is http.Query { term: Phrase, chapter: Chapter }
+
+fn look_up(
+  caller: SignedIn<Text>,
+  request: Request,
+  project: Str,
+  asked: Question,
+) -> RenderingReply {
+  database.read(request, state => {
+    member = state.projects.reader(caller, project)
+    (id, rendering) = state.glossary.look_up(member, asked.term, asked.chapter)
+      else fail error.new(404, "No approved rendering covers that chapter.", code: "no_rendering")
+
+    rendering_reply(id, rendering)
+  })
 }
 
 fn show(caller: SignedIn<Text>, request: Request, project: Str, id: Str) -> RenderingReply {

@@ -58,3 +58,37 @@ test "of three tying renderings that are approved at once, exactly one succeeds"
     expect statuses.sorted() == [200, 409, 409]
   })
 }
+
+test "the narrowest approved rendering that covers a chapter applies" {
+  with_server(() => {
+    team = Team.new()
+    _ = team.approved("Warden", "nested", 3, 5)
+    _ = team.approved("Warden", "wide", 1, 8)
+    _ = team.approved("Warden", "overlapping", 5, 6)
+    _ = team.submit("Warden", "unapproved", 2, 2)
+    _ = team.draft("Warden", "private", 4, 4)
+    _ = team.approved("Wardens", "another term", 7, 7)
+
+    answers =
+      [0, 1, 2, 3, 4, 5, 6, 7, 8, 9].map(chapter => team.applies("Warden", chapter) else "-")
+    expect answers.join(" ") == "- wide wide nested nested overlapping overlapping wide wide -"
+  })
+}
+
+test "every role can look a term up, however it's capitalized or spaced" {
+  with_server(() => {
+    team = Team.new()
+    _ = team.approved("Grey Éowyn", "灰のエオウィン", 0, 1_000_000)
+    expect team.applies(" GREY  e\u{301}owyn", 1_000_000) == "灰のエオウィン"
+    expect team.applies("Grey Eowyn", 1) is none
+
+    lookup = "{team.path}/lookup?term=grey+%C3%A9owyn"
+    for member in [team.translator, team.editor] {
+      expect member.get("{lookup}&chapter=0").text_at("term") == "Grey Éowyn"
+    }
+
+    for chapter in ["", "&chapter=-1", "&chapter=one"] {
+      expect team.author.get("{lookup}{chapter}").status() == 400
+    }
+  })
+}
