@@ -3,9 +3,9 @@ import error
 import server/store
 import ./projects { Member, Projects }
 import ./proposal { Proposal }
-import ./rendering { Rendering, Stamp }
+import ./rendering { Rendering, Stamp, Veto }
 import ./scope { Scope }
-import ./words
+import ./words { Note }
 
 // A project, the key of a term, and an id. So each term's renderings are next to each other.
 type RowKey = (Text, Text, Text)
@@ -77,6 +77,7 @@ pub fn Glossary.look_up(self, member: Member, term: Str, chapter: Int) -> (Text,
 // These two use the stored fields, and not the code's helpers, so as not to share their mistakes.
 spec fn is_in_force(rendering: Rendering, chapter: Int) -> Bool {
   rendering.approved is not none
+    and rendering.vetoed is none
     and rendering.proposal.scope.first <= chapter <= rendering.proposal.scope.last
 }
 
@@ -126,6 +127,7 @@ pub fn Glossary.approve(edit self, member: Member, id: Str, now: Moment) -> Rend
   match found.status() {
     :submitted => {}
     :approved => fail error.conflict("It's already approved.", code: "already_approved")
+    :vetoed => fail error.conflict("The author has vetoed it.", code: "vetoed")
   }
 
   if @rival_scope(key, found.proposal.scope) is some(rival) {
@@ -138,6 +140,27 @@ pub fn Glossary.approve(edit self, member: Member, id: Str, now: Moment) -> Rend
   approved = Rendering { ..found, approved: Stamp { by: member.name, at: now } }
   @rows.put(key, approved)
   approved
+}
+
+pub fn Glossary.veto(edit self, member: Member, id: Str, reason: Note, now: Moment) -> Rendering {
+  // An author can veto anything that's submitted or approved, and no other rendering is touched.
+  claim every term: Text {
+    key = (member.project_id, term, id)
+    if (old self).rows.row(key) is some(unwanted) {
+      succeeds == (member.role == :author and unwanted.vetoed is none)
+        and (if succeeds {
+          @rows.row(key)?.vetoed is not none and @rows.differs_only_at((old self).rows, key)
+        })
+    }
+  }
+
+  member.require_role(:author)
+  (key, found) = @find(member, id)
+  if found.status() == :vetoed { fail error.conflict("It's already vetoed.", code: "vetoed") }
+
+  vetoed = Rendering { ..found, vetoed: Veto { by: member.name, at: now, reason } }
+  @rows.put(key, vetoed)
+  vetoed
 }
 
 // ## Ties
@@ -190,6 +213,10 @@ pub fn Glossary.nothing_was_reworded_or_lost(self, before: Glossary) -> Bool {
   })
 }
 
+pub fn Glossary.vetoes_were_final(self, before: Glossary) -> Bool {
+  @rows.all_old_rows(before.rows, rendering => rendering.vetoed is none)
+}
+
 pub fn Glossary.roles_were_respected(
   self,
   before: Glossary,
@@ -201,5 +228,6 @@ pub fn Glossary.roles_were_respected(
     is_fair_approval = role == :editor and was?.status() == :submitted
     (was is not none or role == :translator)
       and (now?.approved == was?.approved or is_fair_approval)
+      and (now?.vetoed == was?.vetoed or role == :author)
   })
 }

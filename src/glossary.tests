@@ -11,6 +11,8 @@ fn sample() -> Glossary {
   _ = glossary.submit(member("translator"), "approved", warden(4, 6), epoch)
   _ = glossary.approve(member("editor"), "approved", epoch)
   _ = glossary.submit(member("translator"), "tying", warden(6, 8), epoch)
+  _ = glossary.submit(member("translator"), "vetoed", warden(1, 2), epoch)
+  _ = glossary.veto(member("author"), "vetoed", "", epoch)
   glossary
 }
 
@@ -21,6 +23,7 @@ fn is_allowed(user_id: Str, make_edit: fn(edit Glossary)) -> Bool {
   make_edit(edit after)
   after.nothing_was_reworded_or_lost(before)
     and after.roles_were_respected(before, sample_teams(), user_id)
+    and after.vetoes_were_final(before)
     and after.no_tie_was_approved(before)
 }
 
@@ -51,4 +54,13 @@ test "the rules let only an editor approve, once, and never into a tie" {
 
   ready_approved = Rendering { proposal: warden(0, 0), submitted: stamp, approved: stamp }
   expect not is_allowed(user_id, glossary => glossary.rows.insert(key_of("new"), ready_approved))
+}
+
+test "the rules let only an author veto, and nobody undo it" {
+  user_id = each("translator", "editor", "author", "outsider")
+  veto = Veto { by: "someone", at: epoch, reason: "" }
+  expect may_edit(user_id, each("submitted", "approved"), row => { row.vetoed = veto })
+    == (user_id == "author")
+  expect not may_edit(user_id, "vetoed", row => { row.vetoed = none })
+  expect not may_edit(user_id, "vetoed", row => { row.approved = stamp })
 }

@@ -24,6 +24,8 @@ fn set_up_customer(name: Str) -> Customer {
       (team.editor, "GET POST PUT DELETE /projects/:project/drafts/*"),
       (team.author, "POST /projects/:project/renderings/:id/approve"),
       (team.translator, "POST /projects/:project/renderings/:id/approve"),
+      (team.editor, "POST /projects/:project/renderings/:id/veto"),
+      (team.translator, "POST /projects/:project/renderings/:id/veto"),
     ],
     leavers: [(spare, team.editor.new_request("DELETE", "{team.path}/members/{spare_id}", ""))],
   }

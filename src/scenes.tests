@@ -72,3 +72,5 @@ pub fn Team.applies(self, term: Str, chapter: Int) -> Text? {
   answer = @author.get("{@path}/lookup?term={term.percent_encode()}&chapter={chapter}")
   if is_refusal(answer, 404, "no_rendering") { none } else { answer.text_at("text") }
 }
+
+pub fn Team.veto(self, rendering: Str) -> Reply { @author.post("{rendering}/veto", `{}`) }

@@ -51,10 +51,13 @@ pub State is saved_state.Stored {
     proved require kept_wording
 
     kept_roles = tx.keeps_rule(
-      "only a translator submits, and only an editor approves",
+      "only a translator submits, only an editor approves and only an author vetoes",
       glossary.roles_were_respected(before.glossary, before.projects, tx.user_id),
     )
     proved require kept_roles
+
+    kept_vetoes = tx.keeps_rule("a veto is final", glossary.vetoes_were_final(before.glossary))
+    proved require kept_vetoes
 
     kept_no_ties =
       tx.keeps_rule("an approval never makes a tie", glossary.no_tie_was_approved(before.glossary))

@@ -3,15 +3,16 @@ import error
 import json { Json }
 import server/http { Request, Response, SignedIn }
 import server/verbs { Verbs }
-import ../rendering { Rendering, Stamp, Status }
+import ../rendering { Rendering, Stamp, Status, Veto }
 import ../scope { Chapter, Scope }
 import ../state { database }
-import ../words { Phrase }
+import ../words { Note, Phrase }
 
 pub fn add_routes(edit router: http.Router<Text>) {
   router.read("GET /projects/:project/lookup", look_up)
   router.read("GET /projects/:project/renderings/:id", show)
   router.write("POST /projects/:project/renderings/:id/approve", approve)
+  router.write("POST /projects/:project/renderings/:id/veto", veto)
 }
 
 pub data RenderingReply {
@@ -23,12 +24,13 @@ pub data RenderingReply {
   status: Status,
   submitted: Stamp,
   approved: Stamp?,
+  vetoed: Veto?,
 }
 
 pub RenderingReply is Json { writes_null = true }
 
 pub fn rendering_reply(id: Str, rendering: Rendering) -> RenderingReply {
-  Rendering { proposal, submitted, approved } = rendering
+  Rendering { proposal, submitted, approved, vetoed } = rendering
   RenderingReply {
     id,
     term: proposal.term,
@@ -38,6 +40,7 @@ pub fn rendering_reply(id: Str, rendering: Rendering) -> RenderingReply {
     status: rendering.status(),
     submitted,
     approved,
+    vetoed,
   }
 }
 
@@ -68,5 +71,20 @@ fn approve(caller: SignedIn<Text>, request: Request, project: Str, id: Str) -> R
   database.write(request, caller, (state, tx) => {
     approved = state.glossary.approve(state.projects.writer(tx, project), id, tx.now)
     http.json_of(200, rendering_reply(id, approved))
+  })
+}
+
+data Objection is Json { reason: Note = "" }
+
+fn veto(
+  caller: SignedIn<Text>,
+  request: Request,
+  project: Str,
+  id: Str,
+  why: Objection,
+) -> Response {
+  database.write(request, caller, (state, tx) => {
+    vetoed = state.glossary.veto(state.projects.writer(tx, project), id, why.reason, tx.now)
+    http.json_of(200, rendering_reply(id, vetoed))
   })
 }

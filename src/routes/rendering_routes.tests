@@ -92,3 +92,66 @@ test "every role can look a term up, however it's capitalized or spaced" {
     }
   })
 }
+
+test "each veto lets the next narrowest take over" {
+  with_server(() => {
+    team = Team.new()
+    middle = team.approved("Warden", "middle", 3, 6)
+    narrow = team.approved("Warden", "narrow", 4, 4)
+    wide = team.approved("Warden", "wide", 1, 9)
+    for (rendering, text) in [(narrow, "narrow"), (middle, "middle"), (wide, "wide")] {
+      expect team.applies("Warden", 4) == text
+      expect team.veto(rendering).text_at("status") == "vetoed"
+    }
+
+    expect team.applies("Warden", 4) is none
+  })
+}
+
+test "only an author vetoes, the team sees why, and it's final" {
+  with_server(() => {
+    team = Team.new()
+    rendering = team.submit("Warden", "Wächter", 1, 9)
+    for member in [team.translator, team.editor] {
+      expect is_refusal(member.post("{rendering}/veto", `{}`), 403, "wrong_role")
+    }
+
+    expect team.author.post("{rendering}/veto", `{"reason":"She's no guard."}`).status() == 200
+    expect team.translator.get(rendering).text_at("vetoed.reason") == "She's no guard."
+    expect is_refusal(team.approve(rendering), 409, "vetoed")
+    expect is_refusal(team.veto(rendering), 409, "vetoed")
+  })
+}
+
+test "vetoing a draft is refused just as vetoing nothing is" {
+  with_server(() => {
+    team = Team.new()
+    of_draft = team.veto(team.draft("Warden", "Wächter", 1, 9).replace("/drafts/", "/renderings/"))
+    of_nothing = team.veto("{team.path}/renderings/{"0".repeat(32)}")
+    expect of_draft.status() == 404 and of_nothing.status() == 404
+    expect of_draft.body == of_nothing.body
+  })
+}
+
+test "a veto clears the way for a rendering that would have tied" {
+  with_server(() => {
+    team = Team.new()
+    (first, second) =
+      (team.approved("Warden", "Wächter", 1, 9), team.submit("Warden", "Hüter", 1, 9))
+    expect team.approve(second).status() == 409
+    _ = team.veto(first)
+    expect team.approve(second).status() == 200 and team.applies("Warden", 5) == "Hüter"
+  })
+}
+
+test "a veto wins a race with an approval" {
+  with_server(() => {
+    team = Team.new()
+    rendering = team.submit("Warden", "Wächter", 1, 9)
+    (_, vetoed) = simulate(only: [], () => {
+      tasks.all(() => team.approve(rendering), () => team.veto(rendering))
+    })
+
+    expect vetoed.status() == 200 and team.applies("Warden", 5) is none
+  })
+}
