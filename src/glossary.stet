@@ -37,6 +37,20 @@ fn Glossary.find(self, member: Member, id: Str) -> (RowKey, Rendering) {
   error.found(@rows.find(it => it.id, (member.project_id, id)))
 }
 
+// A revision has to name a vetoed rendering of its own term. Vetoes are final, so one that passes
+// when it's drafted is still right when it's submitted. The link goes just one way, since a mark on
+// the vetoed rendering would tell the author about the draft.
+pub fn Glossary.check_revision(self, member: Member, proposal: Proposal) {
+  id = proposal.revises else return
+  if @rows.get((member.project_id, words.key(proposal.term), id))?.status() != :vetoed {
+    fail error.new(
+      422,
+      "Only a vetoed rendering of the same term can be revised.",
+      code: "not_revisable",
+    )
+  }
+}
+
 // The rendering that applies to a term in a chapter, with its id.
 pub fn Glossary.look_up(self, member: Member, term: Str, chapter: Int) -> (Text, Rendering)? {
   spec shelf = (member.project_id, words.key(term))

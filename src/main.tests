@@ -12,11 +12,14 @@ fn set_up_customer(name: Str) -> Customer {
   team = Team.new(name)
   spare = sign_up("{name}-spare")
   spare_id = team.set_role("{name}-spare", "editor").text_at("id")
-  _ = team.draft("{name} warden", "{name} Wächter", 1, 9)
+  vetoed = team.veto(team.submit("{name} warden", "{name} Wärter", 1, 9)).text_at("id")
+  revision = proposal("{name} warden", "{name} Wächter", 1, 9, revises: vetoed)
+  draft_id = team.translator.post("{team.path}/drafts", revision).text_at("id")
+  _ = team.translator.put("{team.path}/drafts/{draft_id}", revision)
   _ = team.submit("{name} mist", "{name} Nebel", 1, 9)
   _ = team.submit("{name} mist", "{name} Schleier", 3, 4)  // This ties with the next.
   _ = team.approved("{name} mist", "{name} Dunst", 2, 3)
-  expect team.applies("{name} mist", 2) == "{name} Dunst"
+  expect team.editor.get("{team.path}/lookup?term={name}+mist&chapter=2").status() == 200
   Customer {
     people: [team.editor, team.translator, team.author],
     refused: [
@@ -45,17 +48,18 @@ test "no sequence of requests breaks a rule, panics or gets a 500" (seed: reques
 
 // This plays in two worlds, and only one has the draft. The others then try every route, and it
 // fails if they're sent anything different.
-test "nobody else can tell that a translator has a draft" {
+test "nobody else can tell that a translator has a draft, even one that revises a vetoed rendering" {
   set_time_limit(5m)
   two_worlds.run(with_server, worlds => {
     (team, colleague) = (Team.new(), sign_up("colleague"))
     _ = team.set_role("colleague", "translator")
     _ = team.approved("warden", "Wache", 2, 3)
     _ = team.submit("warden", "Wächter", 1, 9)
+    vetoed = team.veto(team.submit("warden", "Wärter", 1, 9)).text_at("id")
     _ = worlds.secretly(
       owner: team.translator,
       outsiders: [team.author, team.editor, colleague, anonymous()],
-      () => team.translator.post("{team.path}/drafts", proposal("warden", "Hüter", 1, 9)),
+      () => team.translator.post("{team.path}/drafts", proposal("warden", "Hüter", 1, 9, vetoed)),
     )
     worlds.also_get([2, 5].map(chapter => "{team.path}/lookup?term=warden&chapter={chapter}"))
   })

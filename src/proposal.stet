@@ -3,5 +3,13 @@ import ./scope { Scope }
 import ./words { Note, Phrase }
 
 // What a translator writes: that in these chapters, `term` should come out as `text`.
-pub data Proposal { term: Phrase, text: Phrase, scope: Scope, note: Note = "" }
+// `revises` is the id of a vetoed rendering that this is meant to replace.
+pub data Proposal {
+  term: Phrase,
+  text: Phrase,
+  scope: Scope,
+  note: Note = "",
+  revises: Text? = none,
+}
+
 pub Proposal is Json

@@ -21,17 +21,20 @@ pub fn add_routes(edit router: http.Router<Text>) {
   router.write("POST /projects/:project/drafts/:id/submit", submit)
 }
 
-data DraftReply is Json { id: Text, term: Text, text: Text, scope: Scope, note: Text }
+data DraftReply { id: Text, term: Text, text: Text, scope: Scope, note: Text, revises: Text? }
+DraftReply is Json { writes_null = true }
 
 fn draft_reply(id: Str, draft: Proposal) -> DraftReply {
-  Proposal { term, text, scope, note } = draft
-  DraftReply { id, term, text, scope, note }
+  Proposal { term, text, scope, note, revises } = draft
+  DraftReply { id, term, text, scope, note, revises }
 }
 
 fn create(caller: SignedIn<Text>, request: Request, project: Str, draft: Proposal) -> Response {
   id = ids.new()
   database.write(request, caller, (state, tx) => {
-    state.drafts.add(state.projects.writer(tx, project), id, draft)
+    member = state.projects.writer(tx, project)
+    state.drafts.add(member, id, draft)
+    state.glossary.check_revision(member, draft)
     Created(draft_reply(id, draft)).respond()
   })
 }
@@ -61,7 +64,9 @@ fn rewrite(
   draft: Proposal,
 ) -> Response {
   database.write(request, caller, (state, tx) => {
-    state.drafts.replace(state.projects.writer(tx, project), id, draft)
+    member = state.projects.writer(tx, project)
+    state.drafts.replace(member, id, draft)
+    state.glossary.check_revision(member, draft)
     http.json_of(200, draft_reply(id, draft))
   })
 }

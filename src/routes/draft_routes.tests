@@ -97,3 +97,41 @@ test "submitting a draft shows it to the whole project, and fixes its words" {
     expect team.translator.post("{draft}/submit", "").status() == 404
   })
 }
+
+test "a vetoed rendering is revised by a new draft, which needs its own approval" {
+  with_server(() => {
+    team = Team.new()
+    original = team.approved("Warden", "Wächter", 1, 9)
+    vetoed = team.veto(original)
+    revision = proposal("warden", "Hüter", 1, 9, revises: vetoed.text_at("id"))
+    id = team.translator.post("{team.path}/drafts", revision).text_at("id")
+    submitted = team.translator.post("{team.path}/drafts/{id}/submit", "")
+    expect submitted.text_at("revises") == vetoed.text_at("id")
+    expect team.applies("Warden", 5) is none
+
+    _ = team.approve("{team.path}/renderings/{id}")
+    expect team.applies("Warden", 5) == "Hüter"
+    expect team.author.get(original).body == vetoed.body
+  })
+}
+
+test "only a vetoed rendering of the same term and project can be revised" {
+  with_server(() => {
+    (team, other) = (Team.new(), Team.new("other"))
+    draft = team.draft("Warden", "Hüter", 1, 9)
+    for id in [
+      team.approve(team.submit("Warden", "Wächter", 1, 9)).text_at("id"),
+      team.veto(team.submit("Mist", "Nebel", 1, 9)).text_at("id"),
+      other.veto(other.submit("Warden", "Wächter", 1, 9)).text_at("id"),
+      "nothing",
+      "x".repeat(60_000),
+    ] {
+      revision = proposal("Warden", "Hüter", 1, 9, revises: id)
+      expect is_refusal(team.translator.post("{team.path}/drafts", revision), 422, "not_revisable")
+      expect is_refusal(team.translator.put(draft, revision), 422, "not_revisable")
+    }
+
+    expect team.translator.get("{team.path}/drafts").int_at("drafts.size") == 1
+    expect team.translator.get(draft).json_at("revises") == "null"
+  })
+}

@@ -21,6 +21,7 @@ pub data RenderingReply {
   text: Text,
   scope: Scope,
   note: Text,
+  revises: Text?,
   status: Status,
   submitted: Stamp,
   approved: Stamp?,
@@ -37,6 +38,7 @@ pub fn rendering_reply(id: Str, rendering: Rendering) -> RenderingReply {
     text: proposal.text,
     scope: proposal.scope,
     note: proposal.note,
+    revises: proposal.revises,
     status: rendering.status(),
     submitted,
     approved,
