@@ -1,11 +1,12 @@
 // The renderings that have been submitted, which everyone on a project can see.
 import error
-import server/store
+import server/store { Page }
+import ./paging { Paging }
 import ./projects { Member, Projects }
 import ./proposal { Proposal }
-import ./rendering { Rendering, Stamp, Veto }
+import ./rendering { Rendering, Stamp, Status, Veto }
 import ./scope { Scope }
-import ./words { Note }
+import ./words { Note, Phrase }
 
 // A project, the key of a term, and an id. So each term's renderings are next to each other.
 type RowKey = (Text, Text, Text)
@@ -35,6 +36,45 @@ fn Glossary.find(self, member: Member, id: Str) -> (RowKey, Rendering) {
   claim if succeeds { @rows.row(result.0) == result.1 }
 
   error.found(@rows.find(it => it.id, (member.project_id, id)))
+}
+
+// A rendering has to match every part that's given. `wanted` is a `words.key`.
+pub data Filter { term: Phrase?, status: Status?, wanted: Text }
+
+fn Filter.admits(self, rendering: Rendering) -> Bool {
+  (@status is none or @status == rendering.status()) and rendering.proposal.mentions(@wanted)
+}
+
+// One page of the matches, in the order of their terms.
+pub fn Glossary.search(
+  self,
+  member: Member,
+  filter: Filter,
+  paging: Paging,
+) -> Page<(Text, Rendering)> {
+  @walk(member, filter.term).page(paging.from, paging.limit, (key, rendering) => {
+    if filter.admits(rendering) { some((key.2, rendering)) } else { none }
+  })
+}
+
+pub fn Glossary.count(self, member: Member, filter: Filter) -> Int {
+  var matches = 0
+  for row in @walk(member, filter.term) {
+    if filter.admits(row.value()) { matches += 1 }
+  }
+
+  matches
+}
+
+fn Glossary.walk(self, member: Member, term: Phrase?) -> store.Iter<RowKey, Rendering> {
+  from self
+  claim not result.has_started
+
+  if term is some(only) {
+    return @rows.all().under((member.project_id, words.key(only)))
+  }
+
+  @rows.all().under(member.project_id)
 }
 
 // A revision has to name a vetoed rendering of its own term. Vetoes are final, so one that passes

@@ -62,5 +62,7 @@ test "nobody else can tell that a translator has a draft, even one that revises 
       () => team.translator.post("{team.path}/drafts", proposal("warden", "Hüter", 1, 9, vetoed)),
     )
     worlds.also_get([2, 5].map(chapter => "{team.path}/lookup?term=warden&chapter={chapter}"))
+    searches = ["q=h%C3%BCter", "q=warden&limit=1", "term=warden", "status=submitted"]
+    worlds.also_get(searches.map(query => "{team.path}/renderings?{query}"))
   })
 }

@@ -13,3 +13,8 @@ pub data Proposal {
 }
 
 pub Proposal is Json
+
+// Whether the term or its rendering contains `wanted`, which is a `words.key`. Everything has "".
+pub fn Proposal.mentions(self, wanted: Str) -> Bool {
+  wanted.is_empty() or words.key(@term).contains(wanted) or words.key(@text).contains(wanted)
+}

@@ -7,6 +7,9 @@ pub type Phrase = Text where is_phrase(it), "must be one line of 1 to 200 charac
 // The reason for a choice.
 pub type Note = Text where it.char_count() <= 2_000, "can have up to 2,000 characters"
 
+// What to search for. A blank one finds everything.
+pub type SearchText = Text where it.char_count() <= 200, "can have up to 200 characters"
+
 fn is_phrase(text: Str) -> Bool {
   text.char_count() <= 200
     and not unicode.trim(text).is_empty()

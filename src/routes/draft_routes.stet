@@ -7,6 +7,7 @@ import ../paging { Paging }
 import ../proposal { Proposal }
 import ../scope { Scope }
 import ../state { database }
+import ../words { SearchText }
 import ./rendering_routes { rendering_reply }
 
 pub fn add_routes(edit router: http.Router<Text>) {
@@ -39,13 +40,25 @@ fn create(caller: SignedIn<Text>, request: Request, project: Str, draft: Proposa
   })
 }
 
+data Search is http.Query { q: SearchText = "" }
+
 data DraftPage { drafts: List<DraftReply>, next: Text? }
 DraftPage is Json { writes_null = true }
 
-fn list(caller: SignedIn<Text>, request: Request, project: Str, paging: Paging) -> DraftPage {
+fn list(
+  caller: SignedIn<Text>,
+  request: Request,
+  project: Str,
+  asked: Search,
+  paging: Paging,
+) -> DraftPage {
+  wanted = words.key(asked.q)
   database.read(request, state => {
     member = state.projects.reader(caller, project)
-    page = state.drafts.page(member, paging, (id, draft) => some(draft_reply(id, draft)))
+    page = state.drafts.page(member, paging, (id, draft) => {
+      if draft.mentions(wanted) { some(draft_reply(id, draft)) } else { none }
+    })
+
     DraftPage { drafts: page.items, next: page.next }
   })
 }

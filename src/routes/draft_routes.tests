@@ -35,7 +35,7 @@ test "a draft needs words, and a scope that runs forward" {
   })
 }
 
-test "drafts are listed by term, a page at a time" {
+test "drafts are listed by term, a page at a time, and can be searched" {
   with_server(() => {
     team = Team.new()
     for term in ["mist", "Warden", "Ash"] { _ = team.draft(term, "x", 1, 1) }
@@ -45,6 +45,9 @@ test "drafts are listed by term, a page at a time" {
     second = team.translator.get("{team.path}/drafts?limit=2&from={first.text_at("next")}")
     expect second.int_at("drafts.size") == 1 and second.text_at("drafts.0.term") == "Warden"
     expect second.json_at("next") == "null"
+
+    found = team.translator.get("{team.path}/drafts?q=WARD")
+    expect found.int_at("drafts.size") == 1 and found.text_at("drafts.0.term") == "Warden"
   })
 }
 

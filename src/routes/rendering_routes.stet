@@ -3,13 +3,16 @@ import error
 import json { Json }
 import server/http { Request, Response, SignedIn }
 import server/verbs { Verbs }
+import ../glossary { Filter }
+import ../paging { Paging }
 import ../rendering { Rendering, Stamp, Status, Veto }
 import ../scope { Chapter, Scope }
 import ../state { database }
-import ../words { Note, Phrase }
+import ../words { Note, Phrase, SearchText }
 
 pub fn add_routes(edit router: http.Router<Text>) {
   router.read("GET /projects/:project/lookup", look_up)
+  router.read("GET /projects/:project/renderings", search)
   router.read("GET /projects/:project/renderings/:id", show)
   router.write("POST /projects/:project/renderings/:id/approve", approve)
   router.write("POST /projects/:project/renderings/:id/veto", veto)
@@ -60,6 +63,31 @@ fn look_up(
       else fail error.new(404, "No approved rendering covers that chapter.", code: "no_rendering")
 
     rendering_reply(id, rendering)
+  })
+}
+
+data Search is http.Query { term: Phrase?, status: Status?, q: SearchText = "" }
+
+// `total` counts the matches on every page.
+data RenderingPage { renderings: List<RenderingReply>, total: Int, next: Text? }
+RenderingPage is Json { writes_null = true }
+
+fn search(
+  caller: SignedIn<Text>,
+  request: Request,
+  project: Str,
+  asked: Search,
+  paging: Paging,
+) -> RenderingPage {
+  filter = Filter { term: asked.term, status: asked.status, wanted: words.key(asked.q) }
+  database.read(request, state => {
+    member = state.projects.reader(caller, project)
+    page = state.glossary.search(member, filter, paging)
+    RenderingPage {
+      renderings: page.items.map(((id, rendering)) => rendering_reply(id, rendering)),
+      total: state.glossary.count(member, filter),
+      next: page.next,
+    }
   })
 }
 

@@ -155,3 +155,38 @@ test "a veto wins a race with an approval" {
     expect vetoed.status() == 200 and team.applies("Warden", 5) is none
   })
 }
+
+// The words of each match, read a page at a time. Every page has to have the right total.
+fn found_by(team: Team, query: Str) -> List<Text> {
+  var texts = List<Text>(), totals = List<Int>(), cursor = ""
+  loop {
+    page = team.author.get("{team.path}/renderings?{query}&limit=2&from={cursor}")
+    for i in 0..page.int_at("renderings.size") { texts.push(page.text_at("renderings.{i}.text")) }
+    totals.push(page.int_at("total"))
+    if page.json_at("next") == "null" { break }
+    cursor = page.text_at("next")
+  }
+
+  expect totals.all(total => total == texts.size)
+  texts
+}
+
+test "the glossary is searched and counted by term, status and words, and never has a draft" {
+  with_server(() => {
+    team = Team.new()
+    _ = team.approved("Wardens", "Wächter", 1, 9)
+    _ = team.submit("mist", "Nebel", 1, 9)
+    _ = team.veto(team.approved("Warden", "Hüter", 1, 9))
+    _ = team.draft("Warden", "Nebelhüter", 1, 9)
+    _ = Team.new("other").submit("Warden", "Wache", 1, 9)
+
+    expect found_by(team, "") == ["Nebel", "Hüter", "Wächter"]
+    expect found_by(team, "term=WARDEN") == ["Hüter"]
+    expect found_by(team, "status=submitted") == ["Nebel"]
+    expect found_by(team, "q=ard") == ["Hüter", "Wächter"]
+    expect found_by(team, "q=H%C3%9CT") == ["Hüter"]
+    expect found_by(team, "q=ard&status=approved") == ["Wächter"]
+    expect found_by(team, "q=nebelh").is_empty()
+    expect team.author.get("{team.path}/renderings?status=draft").status() == 400
+  })
+}
