@@ -1,4 +1,5 @@
 // Tests of the whole server, which find each route by themselves.
+import tasks
 import server/access_test { Customer }
 import server/request_search
 import server/scenarios { anonymous }
@@ -64,5 +65,29 @@ test "nobody else can tell that a translator has a draft, even one that revises 
     worlds.also_get([2, 5].map(chapter => "{team.path}/lookup?term=warden&chapter={chapter}"))
     searches = ["q=h%C3%BCter", "q=warden&limit=1", "term=warden", "status=submitted"]
     worlds.also_get(searches.map(query => "{team.path}/renderings?{query}"))
+  })
+}
+
+// This runs many times, each with a crash, a power loss or a bad disk at a different point.
+test "whatever fails, a draft is submitted once and an acknowledged veto holds" {
+  set_time_limit(120s)
+  with_server(() => {
+    team = Team.new()
+    unwanted = team.approved("Warden", "Wächter", 1, 9)
+    draft = team.draft("Warden", "Hüter", 1, 9)
+    retrying = team.translator.with_header("idempotency-key", "k")
+    (submitted, vetoed) = simulate(() => {
+      tasks.all(() => retrying.post("{draft}/submit", ""), () => team.veto(unwanted))
+    })
+
+    if vetoed.end is :status(200) { expect team.applies("Warden", 5) is none }
+
+    // The translator's words are in exactly one place.
+    is_shared = team.translator.get(draft.replace("/drafts/", "/renderings/")).status() == 200
+    expect team.translator.get(draft).status() == if is_shared { 404 } else { 200 }
+    if submitted.end is :status(201) { expect is_shared }
+
+    expect retrying.post("{draft}/submit", "").status() == 201
+    expect team.author.get("{team.path}/renderings").int_at("total") == 2
   })
 }
