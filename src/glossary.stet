@@ -27,6 +27,9 @@ pub fn Glossary.new() -> Glossary { Glossary {} }
 
 const max_renderings = 50_000  // on each project
 
+// An approval reads all of its term's renderings while other writers wait.
+const max_renderings_of_term = 5_000
+
 // ## Reading
 
 pub fn Glossary.get(self, member: Member, id: Str) -> Rendering { @find(member, id).1 }
@@ -42,7 +45,7 @@ fn Glossary.find(self, member: Member, id: Str) -> (RowKey, Rendering) {
 pub data Filter { term: Phrase?, status: Status?, wanted: Text }
 
 fn Filter.admits(self, rendering: Rendering) -> Bool {
-  (@status is none or @status == rendering.status()) and rendering.proposal.mentions(@wanted)
+  (@status is none or @status == rendering.status()) and rendering.search_text.contains(@wanted)
 }
 
 // One page of the matches, in the order of their terms.
@@ -160,7 +163,12 @@ pub fn Glossary.submit(
   }
 
   key = (member.project_id, words.key(proposal.term), id)
-  rendering = Rendering { proposal, submitted: Stamp { by: member.name, at: now } }
+  if @rows.count_under((key.0, key.1)) >= max_renderings_of_term {
+    fail error.conflict("This term has too many renderings.", code: "too_many_of_term")
+  }
+
+  search_text = proposal.search_text()
+  rendering = Rendering { proposal, search_text, submitted: Stamp { by: member.name, at: now } }
   @rows.insert(key, rendering)
   rendering
 }

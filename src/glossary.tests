@@ -52,7 +52,13 @@ test "the rules let only an editor approve, once, and never into a tie" {
   expect not may_edit(user_id, each("tying", "approved"), row => { row.approved = stamp })
   expect not may_edit(user_id, "approved", row => { row.approved = none })
 
-  ready_approved = Rendering { proposal: warden(0, 0), submitted: stamp, approved: stamp }
+  ready_approved = Rendering {
+    proposal: warden(0, 0),
+    search_text: "",
+    submitted: stamp,
+    approved: stamp,
+  }
+
   expect not is_allowed(user_id, glossary => glossary.rows.insert(key_of("new"), ready_approved))
 }
 
@@ -63,4 +69,16 @@ test "the rules let only an author veto, and nobody undo it" {
     == (user_id == "author")
   expect not may_edit(user_id, "vetoed", row => { row.vetoed = none })
   expect not may_edit(user_id, "vetoed", row => { row.approved = stamp })
+}
+
+test "a term has at most 5,000 renderings, which leaves room for other terms" {
+  var glossary = Glossary.new()
+  translator = member("translator")
+  for i in 0..5_000 { _ = glossary.submit(translator, "{i}", warden(1, 1), epoch) }
+  expect glossary.submit(translator, "more", warden(1, 1), epoch) fails error.Error {
+    status: 409,
+    ..,
+  }
+
+  _ = glossary.submit(translator, "more", Proposal { ..warden(1, 1), term: "mist" }, epoch)
 }

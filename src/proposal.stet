@@ -14,7 +14,5 @@ pub data Proposal {
 
 pub Proposal is Json
 
-// Whether the term or its rendering contains `wanted`, which is a `words.key`. Everything has "".
-pub fn Proposal.mentions(self, wanted: Str) -> Bool {
-  wanted.is_empty() or words.key(@term).contains(wanted) or words.key(@text).contains(wanted)
-}
+// What a search looks through. No key has a line break, so a match is within one of the two.
+pub fn Proposal.search_text(self) -> Text { "{words.key(@term)}\n{words.key(@text)}" }

@@ -11,6 +11,7 @@ pub data Veto is Json { by: Text, at: Moment, reason: Note }
 // Nothing here comes from its time as a draft, such as when it was begun or how often it changed.
 pub data Rendering {
   proposal: Proposal,
+  search_text: Text,  // the proposal's, which is too slow to work out for every row in a search
   submitted: Stamp,
   approved: Stamp? = none,
   vetoed: Veto? = none,

@@ -56,7 +56,7 @@ fn list(
   database.read(request, state => {
     member = state.projects.reader(caller, project)
     page = state.drafts.page(member, paging, (id, draft) => {
-      if draft.mentions(wanted) { some(draft_reply(id, draft)) } else { none }
+      if draft.search_text().contains(wanted) { some(draft_reply(id, draft)) } else { none }
     })
 
     DraftPage { drafts: page.items, next: page.next }

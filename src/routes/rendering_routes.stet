@@ -34,7 +34,7 @@ pub data RenderingReply {
 pub RenderingReply is Json { writes_null = true }
 
 pub fn rendering_reply(id: Str, rendering: Rendering) -> RenderingReply {
-  Rendering { proposal, submitted, approved, vetoed } = rendering
+  Rendering { proposal, submitted, approved, vetoed, .. } = rendering
   RenderingReply {
     id,
     term: proposal.term,
