@@ -13,3 +13,16 @@
 4. Nobody else sees my drafts, and the author can't even tell that they exist.
 5. Only a translator submits, only an editor approves and only an author vetoes, and what was submitted is never reworded or lost.
 6. Nobody outside my project sees or changes anything in it.
+
+## Other rules
+- A scope includes both of its ends. Chapters are whole numbers from 0, for a prologue, to 1,000,000.
+- A title, a language, a term or a rendering is one line of up to 200 characters. A note or a veto's reason has up to 2,000.
+- A draft is hidden from editors and other translators too.
+- Someone who stops being a translator on a project can't reach their drafts there, and gets them back if they become one again. What they submitted, approved or vetoed stands.
+- A project can have several people in each role, including co-authors, and any one of them can act alone.
+- The owner adds people without asking them, and can change anyone's role, including their own. The owner can't leave or hand the project over, and projects and accounts can't be deleted.
+- Renderings that would tie can be drafted and submitted. Only the approval is refused, and it can be tried again once the rival is vetoed.
+- Approving or vetoing a rendering a second time gets 409.
+- A revision has to be of the same term as the vetoed rendering, and any translator can write one.
+- Drafts and renderings are listed in the order of their terms, by code point and ignoring case. A search ignores case and doesn't look in notes.
+- The quotas are 1,000 projects for an owner, 1,000 people on a team, 10,000 drafts for a translator on a project, 50,000 renderings on a project and 5,000 of one term. Vetoed renderings count. Going over gets 409, and a draft that can't be submitted is kept.
