@@ -6,5 +6,7 @@ limits src/main.stet
   may read $BACKUP_SENT
   // `including` lets an operator link a subfolder to another disk, which they name in MORE_DATA.
   may edit ($DATA or data) including $MORE_DATA
+  // No route may leave its change out of the proofs of the rules.
+  nobody may use saved_state.Tx.skip_proof
   // No other route can look at drafts, so none can count them, search them or mention them.
   only src/state, src/routes/draft_routes may use src/drafts.stet except src/drafts.DraftIndexes.add_keys

@@ -112,6 +112,16 @@ pub fn Glossary.look_up(self, member: Member, term: Str, chapter: Int) -> (Text,
     }
   }
 
+  // The same goes by each rendering's own term, wherever in the project it's stored.
+  claim if @is_well_filed() and result is some((_, answer)) { is_of_term(answer, term) }
+  claim every key: RowKey {
+    if @is_well_filed() and @has_no_ties() and key.0 == member.project_id {
+      if @rows.row(key) is some(other) and is_of_term(other, term) and is_in_force(other, chapter) {
+        result is some((id, answer)) and (key.2 == id or span(answer) < span(other))
+      }
+    }
+  }
+
   var best: (Text, Rendering)? = none
   for row in @rows.all().under((member.project_id, words.key(term))) {
     invariant every seen_id: Text {
@@ -129,6 +139,10 @@ pub fn Glossary.look_up(self, member: Member, term: Str, chapter: Int) -> (Text,
   }
 
   best
+}
+
+spec fn is_of_term(rendering: Rendering, term: Str) -> Bool {
+  words.key(rendering.proposal.term) == words.key(term)
 }
 
 // These two use the stored fields, and not the code's helpers, so as not to share their mistakes.
@@ -260,7 +274,39 @@ pub spec fn Glossary.has_no_ties(self) -> Bool {
   }
 }
 
+// The harm that a tie would do, stated without the test that refuses one: two renderings of a term
+// that could both apply in a chapter are never equally narrow.
+pub proof fn no_chapter_has_two_winners(glossary: Glossary, a: RowKey, b: RowKey, chapter: Int) {
+  require glossary.is_well_filed(), glossary.has_no_ties(), a != b, a.0 == b.0
+
+  claim if glossary.rows.row(a) is some(one) and glossary.rows.row(b) is some(other) {
+    both_apply = is_in_force(one, chapter) and is_in_force(other, chapter)
+    if both_apply and is_of_term(one, other.proposal.term) { span(one) != span(other) }
+  }
+}
+
+// ## Filing
+
+// Lookups and ties go by a row's key, and searches by its search text, so both have to come from
+// the rendering's own words. This too is proved of a new glossary, and of every change.
+pub spec fn Glossary.is_well_filed(self) -> Bool {
+  every key: RowKey {
+    if @rows.row(key) is some(rendering) {
+      (if words.key(rendering.proposal.term) returns term_key { key.1 == term_key })
+        and (if rendering.proposal.search_text() returns text { rendering.search_text == text })
+    }
+  }
+}
+
 // ## Rules for every change
+
+pub fn Glossary.nothing_was_misfiled(self, before: Glossary) -> Bool {
+  @rows.all_changes(before.rows, ((_, term_key, _), was, now) => {
+    Rendering { proposal, search_text, .. } = now else return true
+    if was?.proposal == proposal and was?.search_text == search_text { return true }
+    term_key == words.key(proposal.term) and search_text == proposal.search_text()
+  })
+}
 
 pub fn Glossary.no_tie_was_approved(self, before: Glossary) -> Bool {
   @rows.all_changes(before.rows, (key, _, now) => {

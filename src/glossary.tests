@@ -22,6 +22,7 @@ fn is_allowed(user_id: Str, make_edit: fn(edit Glossary)) -> Bool {
   var after = copy before
   make_edit(edit after)
   after.nothing_was_reworded_or_lost(before)
+    and after.nothing_was_misfiled(before)
     and after.roles_were_respected(before, sample_teams(), user_id)
     and after.vetoes_were_final(before)
     and after.no_tie_was_approved(before)
@@ -46,6 +47,16 @@ test "the rules let only a translator add a rendering" {
     == (user_id == "translator")
 }
 
+test "the rules refuse a rendering that's filed under another term, or searched by other words" {
+  row = sample().get(member("editor"), "submitted")
+  misfiled = ("book", each("mist", "Warden", ""), "new")
+  expect not is_allowed("translator", glossary => glossary.rows.insert(misfiled, row))
+
+  mislabeled = Rendering { ..row, search_text: "mist\nnebel" }
+  expect not is_allowed("translator", glossary => glossary.rows.insert(key_of("new"), mislabeled))
+  expect not may_edit(each("translator", "outsider"), "submitted", it => { it.search_text = "" })
+}
+
 test "the rules let only an editor approve, once, and never into a tie" {
   user_id = each("translator", "editor", "author", "outsider")
   expect may_edit(user_id, "submitted", row => { row.approved = stamp }) == (user_id == "editor")
@@ -54,7 +65,7 @@ test "the rules let only an editor approve, once, and never into a tie" {
 
   ready_approved = Rendering {
     proposal: warden(0, 0),
-    search_text: "",
+    search_text: warden(0, 0).search_text(),
     submitted: stamp,
     approved: stamp,
   }

@@ -16,7 +16,10 @@ pub State is store.Tables
 
 pub const database = saved_state.Database<State>.new()
 
-pub proof fn new_state_has_no_ties() { claim State {}.glossary.has_no_ties() }
+pub proof fn new_glossary_is_valid() {
+  claim State {}.glossary.has_no_ties()
+  claim State {}.glossary.is_well_filed()
+}
 
 pub State is saved_state.Stored {
   keeps_members = true
@@ -49,6 +52,13 @@ pub State is saved_state.Stored {
       glossary.nothing_was_reworded_or_lost(before.glossary),
     )
     proved require kept_wording
+
+    kept_filing = tx.keeps_rule(
+      "a rendering is filed and searched by its own words",
+      glossary.nothing_was_misfiled(before.glossary),
+    )
+    proved require kept_filing
+    proved require if before.glossary.is_well_filed() { glossary.is_well_filed() }
 
     kept_roles = tx.keeps_rule(
       "only a translator submits, only an editor approves and only an author vetoes",
