@@ -8,5 +8,7 @@ limits src/main.stet
   may edit ($DATA or data) including $MORE_DATA
   // No route may leave its change out of the proofs of the rules.
   nobody may use saved_state.Tx.skip_proof
+  // Teams and renderings keep copies of people's names, so a name can't change or be freed.
+  nobody may use members.set_name, members.change_name, members.remove_account, members.delete_account
   // No other route can look at drafts, so none can count them, search them or mention them.
   only src/state, src/routes/draft_routes may use src/drafts.stet except src/drafts.DraftIndexes.add_keys

@@ -339,3 +339,19 @@ pub fn Glossary.roles_were_respected(
       and (now?.vetoed == was?.vetoed or role == :author)
   })
 }
+
+pub fn Glossary.stamps_were_true(
+  self,
+  before: Glossary,
+  teams: Projects,
+  user_id: Str,
+  time: Moment,
+) -> Bool {
+  @rows.all_changes(before.rows, ((project_id, _, _), was, now) => {
+    Rendering { submitted, approved, vetoed, .. } = now else return true
+    name = teams.name_of(project_id, user_id)
+    (submitted == was?.submitted or (submitted.by == name and submitted.at == time))
+      and (approved == was?.approved or (approved?.by == name and approved?.at == time))
+      and (vetoed == was?.vetoed or (vetoed?.by == name and vetoed?.at == time))
+  })
+}

@@ -1,7 +1,10 @@
 import ./samples { member, sample_teams, warden }
 
 const epoch = Moment.epoch()
-const stamp = Stamp { by: "someone", at: epoch }
+
+// In the sample team, each person's name is their id.
+fn stamp_of(user_id: Str) -> Stamp { Stamp { by: user_id, at: epoch } }
+fn veto_of(user_id: Str) -> Veto { Veto { by: user_id, at: epoch, reason: "" } }
 
 fn key_of(id: Str) -> RowKey { ("book", "warden", id) }
 
@@ -9,7 +12,7 @@ fn sample() -> Glossary {
   var glossary = Glossary.new()
   _ = glossary.submit(member("translator"), "submitted", warden(1, 9), epoch)
   _ = glossary.submit(member("translator"), "approved", warden(4, 6), epoch)
-  _ = glossary.approve(member("editor"), "approved", epoch)
+  _ = glossary.approve(member("editor"), "approved", epoch - 1h)
   _ = glossary.submit(member("translator"), "tying", warden(6, 8), epoch)
   _ = glossary.submit(member("translator"), "vetoed", warden(1, 2), epoch)
   _ = glossary.veto(member("author"), "vetoed", "", epoch)
@@ -24,6 +27,7 @@ fn is_allowed(user_id: Str, make_edit: fn(edit Glossary)) -> Bool {
   after.nothing_was_reworded_or_lost(before)
     and after.nothing_was_misfiled(before)
     and after.roles_were_respected(before, sample_teams(), user_id)
+    and after.stamps_were_true(before, sample_teams(), user_id, epoch)
     and after.vetoes_were_final(before)
     and after.no_tie_was_approved(before)
 }
@@ -42,7 +46,7 @@ test "the rules let nobody reword or remove a rendering" {
 
 test "the rules let only a translator add a rendering" {
   user_id = each("translator", "editor", "author", "outsider")
-  row = sample().get(member("editor"), "submitted")
+  row = Rendering { ..sample().get(member("editor"), "submitted"), submitted: stamp_of(user_id) }
   expect is_allowed(user_id, glossary => glossary.rows.insert(key_of("new"), row))
     == (user_id == "translator")
 }
@@ -59,6 +63,7 @@ test "the rules refuse a rendering that's filed under another term, or searched 
 
 test "the rules let only an editor approve, once, and never into a tie" {
   user_id = each("translator", "editor", "author", "outsider")
+  stamp = stamp_of(user_id)
   expect may_edit(user_id, "submitted", row => { row.approved = stamp }) == (user_id == "editor")
   expect not may_edit(user_id, each("tying", "approved"), row => { row.approved = stamp })
   expect not may_edit(user_id, "approved", row => { row.approved = none })
@@ -75,11 +80,31 @@ test "the rules let only an editor approve, once, and never into a tie" {
 
 test "the rules let only an author veto, and nobody undo it" {
   user_id = each("translator", "editor", "author", "outsider")
-  veto = Veto { by: "someone", at: epoch, reason: "" }
+  (veto, stamp) = (veto_of(user_id), stamp_of(user_id))
   expect may_edit(user_id, each("submitted", "approved"), row => { row.vetoed = veto })
     == (user_id == "author")
   expect not may_edit(user_id, "vetoed", row => { row.vetoed = none })
   expect not may_edit(user_id, "vetoed", row => { row.approved = stamp })
+}
+
+test "the rules refuse a submission, an approval or a veto with another name or time on it" {
+  (is_own_name, is_now) = (each(true, false), each(true, false))
+  at = if is_now { epoch } else { epoch + 1ms }
+  [translator, editor, author] = ["translator", "editor", "author"].map(own => if is_own_name {
+    own
+  } else {
+    "colleague"
+  }) else never
+
+  is_true = is_own_name and is_now
+
+  row = sample().get(member("editor"), "submitted")
+  new = Rendering { ..row, submitted: Stamp { by: translator, at } }
+  expect is_allowed("translator", glossary => glossary.rows.insert(key_of("new"), new)) == is_true
+  expect may_edit("editor", "submitted", it => { it.approved = Stamp { by: editor, at } })
+    == is_true
+  expect may_edit("author", "approved", it => { it.vetoed = Veto { by: author, at, reason: "" } })
+    == is_true
 }
 
 test "a term has at most 5,000 renderings, which leaves room for other terms" {

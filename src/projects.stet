@@ -65,6 +65,12 @@ pub fn Projects.role_of(self, project_id: Str, user_id: Str) -> Role? {
   @seats.get((project_id, user_id))?.role
 }
 
+pub fn Projects.name_of(self, project_id: Str, user_id: Str) -> Text? {
+  claim result == @seats.row((project_id, user_id))?.name
+
+  @seats.get((project_id, user_id))?.name
+}
+
 pub fn Projects.reader(self, caller: SignedIn<Text>, project_id: Str) -> Member {
   claim if succeeds {
     result.user_id == caller.id and result.project_id == project_id
@@ -86,6 +92,7 @@ pub fn Projects.writer(self, tx: Tx, project_id: Str) -> Member {
 fn Projects.member(self, project_id: Str, user_id: Str) -> Member {
   claim succeeds == (@role_of(project_id, user_id) is not none)
   claim if succeeds { @role_of(project_id, user_id) == result.role }
+  claim if succeeds { @name_of(project_id, user_id) == result.name }
 
   seat = error.found(@seats.get((project_id, user_id)))
   Member { project_id, user_id, name: seat.name, role: seat.role }
@@ -179,5 +186,16 @@ pub fn Projects.only_owners_chose_teams(self, before: Projects, user_id: Str) ->
   @seats.all_changes(before.seats, ((project_id, seated_id), _, seat) => {
     is_leaving = seated_id == user_id and seat is none
     is_leaving or @is_owner(project_id, user_id)
+  })
+}
+
+// A seat's name goes on whatever its holder submits, approves or vetoes.
+pub fn Projects.seats_got_true_names(
+  self,
+  before: Projects,
+  account_name: fn(Str) -> Text?,
+) -> Bool {
+  @seats.all_changes(before.seats, ((_, user_id), _, seat) => {
+    seat is none or seat?.name == account_name(user_id)
   })
 }

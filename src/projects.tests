@@ -50,3 +50,13 @@ test "a team has at most 1,000 people, whose roles can still change when it's fu
   expect all.seat(ann, "more", seat_as(:translator)) fails error.Error { status: 409, .. }
   all.seat(ann, "bo", seat_as(:author))
 }
+
+test "the rules refuse a seat under any name but its account's" {
+  (user_id, name) = (each("bo", "cy", "nobody"), each("Bo", "Cy", ""))
+  account_names = Map.of_pairs([("bo", "Bo"), ("cy", "Cy")])
+  before = sample()
+  var after = copy before
+  after.seats.put(("book", user_id), Seat { name, role: :author })
+  expect after.seats_got_true_names(before, id => account_names.get(id))
+    == ((user_id, name) == ("bo", "Bo") or (user_id, name) == ("cy", "Cy"))
+}

@@ -41,6 +41,12 @@ pub State is saved_state.Stored {
     )
     proved require kept_teams
 
+    kept_names = tx.keeps_rule(
+      "a person is on a team under their account's name",
+      projects.seats_got_true_names(before.projects, id => tx.members.get(id)?.name),
+    )
+    proved require kept_names
+
     kept_drafts = tx.keeps_rule(
       "only its translator changes a draft",
       drafts.only_own_drafts_changed(before.drafts, before.projects, tx.user_id),
@@ -65,6 +71,12 @@ pub State is saved_state.Stored {
       glossary.roles_were_respected(before.glossary, before.projects, tx.user_id),
     )
     proved require kept_roles
+
+    kept_stamps = tx.keeps_rule(
+      "a submission, an approval or a veto says who really made it, and when",
+      glossary.stamps_were_true(before.glossary, before.projects, tx.user_id, tx.now),
+    )
+    proved require kept_stamps
 
     kept_vetoes = tx.keeps_rule("a veto is final", glossary.vetoes_were_final(before.glossary))
     proved require kept_vetoes

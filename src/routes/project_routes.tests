@@ -52,6 +52,7 @@ test "only the owner gives out roles" {
     expect team.set_role("salt-translator", "publisher").status() == 400
     expect team.set_role("SALT-translator", "editor").status() == 200
     expect team.translator.get(team.path).text_at("role") == "editor"
+    expect team.author.get("{team.path}/members").text_at("members.2.name") == "salt-translator"
   })
 }
 

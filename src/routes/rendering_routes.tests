@@ -118,6 +118,7 @@ test "only an author vetoes, the team sees why, and it's final" {
 
     expect team.author.post("{rendering}/veto", `{"reason":"She's no guard."}`).status() == 200
     expect team.translator.get(rendering).text_at("vetoed.reason") == "She's no guard."
+    expect team.translator.get(rendering).text_at("vetoed.by") == "salt-author"
     expect is_refusal(team.approve(rendering), 409, "vetoed")
     expect is_refusal(team.veto(rendering), 409, "vetoed")
   })
