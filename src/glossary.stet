@@ -32,13 +32,25 @@ const max_renderings_of_term = 5_000
 
 // ## Reading
 
-pub fn Glossary.get(self, member: Member, id: Str) -> Rendering { @find(member, id).1 }
+pub fn Glossary.get(self, member: Member, id: Str) -> Rendering {
+  // It finds any rendering on the member's project, and no other.
+  claim if succeeds { @has(member.project_id, id) }
+  claim every term: Text {
+    if @rows.row((member.project_id, term, id)) is some(wanted) { succeeds and result == wanted }
+  }
+
+  @find(member, id).1
+}
 
 fn Glossary.find(self, member: Member, id: Str) -> (RowKey, Rendering) {
   claim if succeeds { result.0.0 == member.project_id and result.0.2 == id }
   claim if succeeds { @rows.row(result.0) == result.1 }
 
   error.found(@rows.find(it => it.id, (member.project_id, id)))
+}
+
+spec fn Glossary.has(self, project_id: Str, id: Str) -> Bool {
+  any term: Text { @rows.row((project_id, term, id)) is not none }
 }
 
 // A rendering has to match every part that's given. `wanted` is a `words.key`.
@@ -198,6 +210,20 @@ pub fn Glossary.approve(edit self, member: Member, id: Str, now: Moment) -> Rend
     }
   }
 
+  // Then that rendering is approved, with nothing else about it changed, and no other is touched.
+  claim every term: Text {
+    key = (member.project_id, term, id)
+    if succeeds and (old self).rows.row(key) is some(wanted) {
+      result == Rendering { ..wanted, approved: Stamp { by: member.name, at: now } }
+        and @rows.row(key) == result
+        and @rows.differs_only_at((old self).rows, key)
+    }
+  }
+
+  claim if succeeds { (old self).has(member.project_id, id) }
+  claim if succeeds { result.status() == :approved }
+  claim if fails { identical(self, old self) }
+
   member.require_role(:editor)
   (key, found) = @find(member, id)
   match found.status() {
@@ -219,16 +245,25 @@ pub fn Glossary.approve(edit self, member: Member, id: Str, now: Moment) -> Rend
 }
 
 pub fn Glossary.veto(edit self, member: Member, id: Str, reason: Note, now: Moment) -> Rendering {
-  // An author can veto anything that's submitted or approved, and no other rendering is touched.
+  // An author can veto anything that's submitted or approved.
   claim every term: Text {
-    key = (member.project_id, term, id)
-    if (old self).rows.row(key) is some(unwanted) {
+    if (old self).rows.row((member.project_id, term, id)) is some(unwanted) {
       succeeds == (member.role == :author and unwanted.vetoed is none)
-        and (if succeeds {
-          @rows.row(key)?.vetoed is not none and @rows.differs_only_at((old self).rows, key)
-        })
     }
   }
+
+  // Then that rendering is vetoed, with nothing else about it changed, and no other is touched.
+  claim every term: Text {
+    key = (member.project_id, term, id)
+    if succeeds and (old self).rows.row(key) is some(unwanted) {
+      result == Rendering { ..unwanted, vetoed: Veto { by: member.name, at: now, reason } }
+        and @rows.row(key) == result
+        and @rows.differs_only_at((old self).rows, key)
+    }
+  }
+
+  claim if succeeds { (old self).has(member.project_id, id) }
+  claim if fails { identical(self, old self) }
 
   member.require_role(:author)
   (key, found) = @find(member, id)
