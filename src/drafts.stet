@@ -35,17 +35,42 @@ pub fn Drafts.get(self, member: Member, id: Str) -> Proposal {
   error.found(@rows.get(key_of(member, id)))
 }
 
-// The member's own drafts, in the order of their terms.
-pub fn Drafts.page<T: Owned>(
-  self,
-  member: Member,
-  paging: Paging,
-  to_item: fn(Str, Proposal) -> T?,
-) -> Page<T> {
-  claim if member.role != :translator { fails }
+// One page of the member's own drafts that contain `wanted`, in the order of their terms. `wanted`
+// is a `words.key`.
+pub fn Drafts.search(self, member: Member, wanted: Str, paging: Paging) -> Page<(Text, Proposal)> {
+  claim succeeds == (member.role == :translator)
+  claim if succeeds {
+    every item in result.items {
+      @rows.row((member.project_id, member.user_id, item.0)) == item.1
+    }
+  }
 
-  own = @rows.all_by(it => it.term).under(shelf_of(member))
-  own.page(paging.from, paging.limit, (key, draft) => to_item(key.2, draft))
+  shelf = shelf_of(member)
+  own = @walk(shelf)
+  own.page(paging.from, paging.limit, (key, draft) => listed(shelf, wanted, key, draft))
+}
+
+fn listed(shelf: (Text, Text), wanted: Str, key: DraftKey, draft: Proposal) -> (Text, Proposal)? {
+  // A proof isn't told that a page keeps to an index's range, so that's checked here.
+  if (key.0, key.1) != shelf { panic("a walk gives only the rows in its range") }
+  if draft.search_text().contains(wanted) { (key.2, draft) } else { none }
+}
+
+inline fn Drafts.walk(
+  self,
+  shelf: (Text, Text),
+) -> store.Iter<DraftKey, Proposal, store.InMemory, store.ByIndex<(Text, Text, Text)>> {
+  from self
+
+  @rows.all_by(it => it.term).under(shelf)
+}
+
+// So the check in `listed` passes, as long as a page has only rows that its walk reaches.
+pub fn a_walk_has_just_own_drafts(drafts: Drafts, shelf: (Text, Text)) -> ProofOnly<Bool> {
+  claim result
+
+  keys = drafts.walk(shelf).keys()
+  proof_only(every key in keys { (key.0, key.1) == shelf })
 }
 
 pub fn Drafts.add(edit self, member: Member, id: Str, take draft: Proposal) {

@@ -55,11 +55,8 @@ fn list(
   wanted = words.key(asked.q)
   database.read(request, state => {
     member = state.projects.reader(caller, project)
-    page = state.drafts.page(member, paging, (id, draft) => {
-      if draft.search_text().contains(wanted) { some(draft_reply(id, draft)) } else { none }
-    })
-
-    DraftPage { drafts: page.items, next: page.next }
+    page = state.drafts.search(member, wanted, paging)
+    DraftPage { drafts: page.items.map(((id, draft)) => draft_reply(id, draft)), next: page.next }
   })
 }
 
