@@ -5,6 +5,7 @@ import server/store { Page }
 import ./paging { Paging }
 import ./projects { Member, Projects }
 import ./proposal { Proposal }
+import ./quotas { Quotas }
 import ./words
 
 // A project, a translator and an id.
@@ -25,8 +26,6 @@ pub type Drafts {
 pub Drafts is store.Tables
 
 pub fn Drafts.new() -> Drafts { Drafts {} }
-
-const max_drafts = 10_000  // for each translator on each project
 
 pub fn Drafts.get(self, member: Member, id: Str) -> Proposal {
   claim if member.role != :translator { fails }
@@ -73,8 +72,8 @@ pub fn a_walk_has_just_own_drafts(drafts: Drafts, shelf: (Text, Text)) -> ProofO
   proof_only(every key in keys { (key.0, key.1) == shelf })
 }
 
-pub fn Drafts.add(edit self, member: Member, id: Str, take draft: Proposal) {
-  if @rows.count_under(shelf_of(member)) >= max_drafts {
+pub fn Drafts.add(edit self, member: Member, id: Str, take draft: Proposal, quotas: Quotas) {
+  if @rows.count_under(shelf_of(member)) >= quotas.drafts {
     fail error.conflict("You have too many drafts on this project.", code: "too_many_drafts")
   }
 

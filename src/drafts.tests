@@ -12,7 +12,11 @@ test "the rule refuses a change to a draft by anyone but its translator" {
 test "a translator has at most 10,000 drafts, and nobody else's count" {
   var drafts = Drafts.new()
   translator = member("translator")
-  for i in 0..10_000 { drafts.add(translator, "{i}", warden(1, 1)) }
-  expect drafts.add(translator, "more", warden(1, 1)) fails error.Error { status: 409, .. }
-  drafts.add(member("colleague"), "more", warden(1, 1))
+  for i in 0..10_000 { drafts.add(translator, "{i}", warden(1, 1), Quotas {}) }
+  expect drafts.add(translator, "more", warden(1, 1), Quotas {}) fails error.Error {
+    status: 409,
+    ..,
+  }
+
+  drafts.add(member("colleague"), "more", warden(1, 1), Quotas {})
 }

@@ -4,6 +4,7 @@ import server/store { Page }
 import ./paging { Paging }
 import ./projects { Member, Projects }
 import ./proposal { Proposal }
+import ./quotas { Quotas }
 import ./rendering { Rendering, Stamp, Status, Veto }
 import ./scope { Scope }
 import ./words { Note, Phrase }
@@ -24,11 +25,6 @@ pub type Glossary {
 pub Glossary is store.Tables
 
 pub fn Glossary.new() -> Glossary { Glossary {} }
-
-const max_renderings = 50_000  // on each project
-
-// An approval reads all of its term's renderings while other writers wait.
-const max_renderings_of_term = 5_000
 
 // ## Reading
 
@@ -214,6 +210,7 @@ pub fn Glossary.submit(
   id: Str,
   take proposal: Proposal,
   now: Moment,
+  quotas: Quotas,
 ) -> Rendering {
   // It's filed where a lookup of its term will search.
   claim if succeeds {
@@ -222,12 +219,12 @@ pub fn Glossary.submit(
   }
 
   member.require_role(:translator)
-  if @rows.count_under(member.project_id) >= max_renderings {
+  if @rows.count_under(member.project_id) >= quotas.renderings {
     fail error.conflict("This project's glossary is full.", code: "too_many_renderings")
   }
 
   key = (member.project_id, words.key(proposal.term), id)
-  if @rows.count_under((key.0, key.1)) >= max_renderings_of_term {
+  if @rows.count_under((key.0, key.1)) >= quotas.renderings_of_term {
     fail error.conflict("This term has too many renderings.", code: "too_many_of_term")
   }
 

@@ -10,11 +10,11 @@ fn key_of(id: Str) -> RowKey { ("book", "warden", id) }
 
 fn sample() -> Glossary {
   var glossary = Glossary.new()
-  _ = glossary.submit(member("translator"), "submitted", warden(1, 9), epoch)
-  _ = glossary.submit(member("translator"), "approved", warden(4, 6), epoch)
+  _ = glossary.submit(member("translator"), "submitted", warden(1, 9), epoch, Quotas {})
+  _ = glossary.submit(member("translator"), "approved", warden(4, 6), epoch, Quotas {})
   _ = glossary.approve(member("editor"), "approved", epoch - 1h)
-  _ = glossary.submit(member("translator"), "tying", warden(6, 8), epoch)
-  _ = glossary.submit(member("translator"), "vetoed", warden(1, 2), epoch)
+  _ = glossary.submit(member("translator"), "tying", warden(6, 8), epoch, Quotas {})
+  _ = glossary.submit(member("translator"), "vetoed", warden(1, 2), epoch, Quotas {})
   _ = glossary.veto(member("author"), "vetoed", "", epoch)
   glossary
 }
@@ -110,11 +110,20 @@ test "the rules refuse a submission, an approval or a veto with another name or 
 test "a term has at most 5,000 renderings, which leaves room for other terms" {
   var glossary = Glossary.new()
   translator = member("translator")
-  for i in 0..5_000 { _ = glossary.submit(translator, "{i}", warden(1, 1), epoch) }
-  expect glossary.submit(translator, "more", warden(1, 1), epoch) fails error.Error {
+  for i in 0..5_000 {
+    _ = glossary.submit(translator, "{i}", warden(1, 1), epoch, Quotas {})
+  }
+
+  expect glossary.submit(translator, "more", warden(1, 1), epoch, Quotas {}) fails error.Error {
     status: 409,
     ..,
   }
 
-  _ = glossary.submit(translator, "more", Proposal { ..warden(1, 1), term: "mist" }, epoch)
+  _ = glossary.submit(
+    translator,
+    "more",
+    Proposal { ..warden(1, 1), term: "mist" },
+    epoch,
+    Quotas {},
+  )
 }

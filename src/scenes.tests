@@ -2,8 +2,18 @@
 import json
 import server/scenarios { Reply, TestClient, anonymous, as_user }
 import ./main
+import ./quotas { Quotas }
 
 pub fn with_server(scene: fn()) { scenarios.run(main.main, scene) }
+
+pub const small_quotas = Quotas { drafts: 3, renderings: 5, renderings_of_term: 3 }
+
+fn serve_small() -> u8 {
+  main.serve(small_quotas) catch e { panic("the server failed: {e}") }
+  0
+}
+
+pub fn with_small_server(scene: fn()) { scenarios.run(serve_small, scene) }
 
 pub fn sign_up(name: Str) -> TestClient { signed_in("/join", name) }
 pub fn log_in(name: Str) -> TestClient { signed_in("/login", name) }

@@ -1,10 +1,12 @@
 // A translator's private drafts.
 import json { Json }
+import settings { Given }
 import server/http { Created, Reply, Request, Response, SignedIn }
 import server/verbs { Verbs }
 import ../ids
 import ../paging { Paging }
 import ../proposal { Proposal }
+import ../quotas { Quotas }
 import ../scope { Scope }
 import ../state { database }
 import ../words { SearchText }
@@ -34,7 +36,7 @@ fn create(caller: SignedIn<Text>, request: Request, project: Str, draft: Proposa
   id = ids.new()
   database.write(request, caller, (state, tx) => {
     member = state.projects.writer(tx, project)
-    state.drafts.add(member, id, draft)
+    state.drafts.add(member, id, draft, Given<Quotas>.get())
     state.glossary.check_revision(member, draft)
     Created(draft_reply(id, draft)).respond()
   })
@@ -93,6 +95,7 @@ fn submit(caller: SignedIn<Text>, request: Request, project: Str, id: Str) -> Re
   database.write(request, caller, (state, tx) => {
     member = state.projects.writer(tx, project)
     draft = state.drafts.remove(member, id)
-    Created(rendering_reply(id, state.glossary.submit(member, id, draft, tx.now))).respond()
+    rendering = state.glossary.submit(member, id, draft, tx.now, Given<Quotas>.get())
+    Created(rendering_reply(id, rendering)).respond()
   })
 }

@@ -1,5 +1,6 @@
+import tasks
 import server/scenarios
-import ../scenes { Team, is_refusal, proposal, sign_up, with_server }
+import ../scenes { Team, is_refusal, proposal, sign_up, with_server, with_small_server }
 
 with scenarios
 
@@ -136,5 +137,35 @@ test "only a vetoed rendering of the same term and project can be revised" {
 
     expect team.translator.get("{team.path}/drafts").int_at("drafts.size") == 1
     expect team.translator.get(draft).json_at("revises") == "null"
+  })
+}
+
+test "a draft that would go over a glossary's quota is refused, and kept" {
+  with_small_server(() => {
+    team = Team.new()
+    for _ in 0..3 { _ = team.veto(team.submit("Warden", "Wächter", 1, 9)) }
+    of_full_term = team.draft("WARDEN", "Hüter", 1, 9)
+    expect is_refusal(team.translator.post("{of_full_term}/submit", ""), 409, "too_many_of_term")
+
+    for _ in 0..2 { _ = team.submit("Mist", "Nebel", 1, 9) }
+    extra = team.draft("Ash", "Asche", 1, 9)
+    expect is_refusal(team.translator.post("{extra}/submit", ""), 409, "too_many_renderings")
+    for draft in [of_full_term, extra] { expect team.translator.get(draft).status() == 200 }
+
+    _ = Team.new("other").submit("Warden", "Wächter", 1, 9)
+  })
+}
+
+test "of three submissions that race for a term's last place, exactly one gets it" {
+  with_small_server(() => {
+    team = Team.new()
+    for _ in 0..2 { _ = team.submit("Warden", "Wächter", 1, 9) }
+    drafts = ["Hüter", "Wache", "Wärter"].map(text => team.draft("Warden", text, 1, 9))
+    statuses = simulate(only: [], () => {
+      tasks.map_index(3, i => team.translator.post("{drafts[i]}/submit", "").status())
+    })
+
+    expect statuses.sorted() == [201, 409, 409]
+    expect team.translator.get("{team.path}/drafts").int_at("drafts.size") == 2
   })
 }

@@ -1,0 +1,9 @@
+// How much a glossary and a translator's drafts may hold. The server always runs with the
+// defaults. They're a value so that a test can get near a quota, which is where a count would leak.
+pub data Quotas {
+  drafts: Size = 10_000,      // for each translator on each project
+  renderings: Size = 50_000,  // on each project
+
+  // An approval reads all of its term's renderings while other writers wait.
+  renderings_of_term: Size = 5_000,
+}
