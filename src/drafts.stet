@@ -28,8 +28,8 @@ pub Drafts is store.Tables
 pub fn Drafts.new() -> Drafts { Drafts {} }
 
 pub fn Drafts.get(self, member: Member, id: Str) -> Proposal {
-  claim if member.role != :translator { fails }
-  claim if succeeds { @rows.row((member.project_id, member.user_id, id)) == result }
+  claim succeeds == @has_own(member, id)
+  claim if succeeds { @rows.row(own_key(member, id)) == result }
 
   error.found(@rows.get(key_of(member, id)))
 }
@@ -50,6 +50,8 @@ pub fn Drafts.search(self, member: Member, wanted: Str, paging: Paging) -> Page<
 }
 
 fn listed(shelf: (Text, Text), wanted: Str, key: DraftKey, draft: Proposal) -> (Text, Proposal)? {
+  claim if result is some(item) { key == (shelf.0, shelf.1, item.0) and draft == item.1 }
+
   // A proof isn't told that a page keeps to an index's range, so that's checked here.
   if (key.0, key.1) != shelf { panic("a walk gives only the rows in its range") }
   if draft.search_text().contains(wanted) { (key.2, draft) } else { none }
@@ -73,6 +75,11 @@ pub fn a_walk_has_just_own_drafts(drafts: Drafts, shelf: (Text, Text)) -> ProofO
 }
 
 pub fn Drafts.add(edit self, member: Member, id: Str, take draft: Proposal, quotas: Quotas) {
+  // Only the member's own drafts on this project count against them.
+  spec own_count = (old self).rows.count_under((member.project_id, member.user_id))
+  claim succeeds == (member.role == :translator and own_count < quotas.drafts)
+  claim if succeeds { @is_after_setting(old self, own_key(member, id), old draft) }
+
   if @rows.count_under(shelf_of(member)) >= quotas.drafts {
     fail error.conflict("You have too many drafts on this project.", code: "too_many_drafts")
   }
@@ -81,12 +88,19 @@ pub fn Drafts.add(edit self, member: Member, id: Str, take draft: Proposal, quot
 }
 
 pub fn Drafts.replace(edit self, member: Member, id: Str, take draft: Proposal) {
+  claim succeeds == (old self).has_own(member, id)
+  claim if succeeds { @is_after_setting(old self, own_key(member, id), old draft) }
+
   _ = @get(member, id)
   @rows.put(key_of(member, id), draft)
 }
 
 // Returns the draft that was removed.
 pub fn Drafts.remove(edit self, member: Member, id: Str) -> Proposal {
+  claim succeeds == (old self).has_own(member, id)
+  claim if succeeds { result == (old self).rows.row(own_key(member, id)) }
+  claim if succeeds { @is_after_setting(old self, own_key(member, id), none) }
+
   draft = @get(member, id)
   @rows.remove(key_of(member, id))
   draft
@@ -94,6 +108,9 @@ pub fn Drafts.remove(edit self, member: Member, id: Str) -> Proposal {
 
 // What the keys of this member's drafts begin with. It refuses other roles before any row is read.
 fn shelf_of(member: Member) -> (Text, Text) {
+  claim succeeds == (member.role == :translator)
+  claim if succeeds { result == (member.project_id, member.user_id) }
+
   member.require_role(:translator)
   (member.project_id, member.user_id)
 }
@@ -101,6 +118,25 @@ fn shelf_of(member: Member) -> (Text, Text) {
 fn key_of(member: Member, id: Str) -> DraftKey {
   (project_id, user_id) = shelf_of(member)
   (project_id, user_id, id)
+}
+
+// ## Words for claims
+
+// This doesn't call `key_of`, so as not to share its mistakes.
+spec fn own_key(member: Member, id: Str) -> DraftKey { (member.project_id, member.user_id, id) }
+
+spec fn Drafts.has_own(self, member: Member, id: Str) -> Bool {
+  member.role == :translator and @rows.row(own_key(member, id)) is not none
+}
+
+// Whether these are the drafts `before`, but with that one saved, or removed if it's none.
+pub spec fn Drafts.is_after_setting(
+  self,
+  before: Drafts,
+  key: (Text, Text, Text),
+  draft: Proposal?,
+) -> Bool {
+  @rows.row(key) == draft and @rows.differs_only_at(before.rows, key)
 }
 
 // ## Rules for every change

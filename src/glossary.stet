@@ -212,11 +212,23 @@ pub fn Glossary.submit(
   now: Moment,
   quotas: Quotas,
 ) -> Rendering {
-  // It's filed where a lookup of its term will search.
+  // Only submitted renderings count toward a quota, and only this project's.
+  spec place = (member.project_id, words.key((old proposal).term), id)
+  claim succeeds
+    == (member.role == :translator
+      and (old self).rows.count_under(place.0) < quotas.renderings
+      and (old self).rows.count_under((place.0, place.1)) < quotas.renderings_of_term)
+
+  // It's filed where a lookup of its term will search, and no other rendering is touched.
   claim if succeeds {
-    @rows.row((member.project_id, words.key(result.proposal.term), id)) == result
-      and result.proposal == old proposal
+    @rows.row(place) == result and @rows.differs_only_at((old self).rows, place)
   }
+
+  claim if succeeds {
+    result.proposal == old proposal and result.status() == :submitted
+  }
+
+  claim if fails { identical(self, old self) }
 
   member.require_role(:translator)
   if @rows.count_under(member.project_id) >= quotas.renderings {

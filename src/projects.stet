@@ -72,18 +72,16 @@ pub fn Projects.name_of(self, project_id: Str, user_id: Str) -> Text? {
 }
 
 pub fn Projects.reader(self, caller: SignedIn<Text>, project_id: Str) -> Member {
-  claim if succeeds {
-    result.user_id == caller.id and result.project_id == project_id
-  }
+  claim succeeds == (@role_of(project_id, caller.id) is not none)
+  claim if succeeds { @is_seated(result, project_id, caller.id) }
 
   @member(project_id, caller.id)
 }
 
 // Whoever a change is for.
 pub fn Projects.writer(self, tx: Tx, project_id: Str) -> Member {
-  claim if succeeds {
-    result.user_id == tx.user_id and result.project_id == project_id
-  }
+  claim succeeds == (@role_of(project_id, tx.user_id) is not none)
+  claim if succeeds { @is_seated(result, project_id, tx.user_id) }
 
   @member(project_id, tx.user_id)
 }
@@ -91,11 +89,18 @@ pub fn Projects.writer(self, tx: Tx, project_id: Str) -> Member {
 // An outsider gets 404, as if the project didn't exist.
 fn Projects.member(self, project_id: Str, user_id: Str) -> Member {
   claim succeeds == (@role_of(project_id, user_id) is not none)
-  claim if succeeds { @role_of(project_id, user_id) == result.role }
-  claim if succeeds { @name_of(project_id, user_id) == result.name }
+  claim if succeeds { @is_seated(result, project_id, user_id) }
 
   seat = error.found(@seats.get((project_id, user_id)))
   Member { project_id, user_id, name: seat.name, role: seat.role }
+}
+
+// Whether `member` is that person on that project, with the name and role that they have there.
+pub spec fn Projects.is_seated(self, member: Member, project_id: Str, user_id: Str) -> Bool {
+  member.project_id == project_id
+    and member.user_id == user_id
+    and @role_of(project_id, user_id) == member.role
+    and @name_of(project_id, user_id) == member.name
 }
 
 // ## Reading
