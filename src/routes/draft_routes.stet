@@ -2,13 +2,14 @@
 import json { Json }
 import settings { Given }
 import server/http { Created, Reply, Request, Response, SignedIn }
+import server/saved_state { Tx }
 import server/verbs { Verbs }
 import ../ids
 import ../paging { Paging }
 import ../proposal { Proposal }
 import ../quotas { Quotas }
 import ../scope { Scope }
-import ../state { database }
+import ../state { State, database }
 import ../words { SearchText }
 import ./rendering_routes { rendering_reply }
 
@@ -24,8 +25,8 @@ pub fn add_routes(edit router: http.Router<Text>) {
   router.write("POST /projects/:project/drafts/:id/submit", submit)
 }
 
-data DraftReply { id: Text, term: Text, text: Text, scope: Scope, note: Text, revises: Text? }
-DraftReply is Json { writes_null = true }
+pub data DraftReply { id: Text, term: Text, text: Text, scope: Scope, note: Text, revises: Text? }
+pub DraftReply is Json { writes_null = true }
 
 fn draft_reply(id: Str, draft: Proposal) -> DraftReply {
   Proposal { term, text, scope, note, revises } = draft
@@ -33,19 +34,30 @@ fn draft_reply(id: Str, draft: Proposal) -> DraftReply {
 }
 
 fn create(caller: SignedIn<Text>, request: Request, project: Str, draft: Proposal) -> Response {
-  id = ids.new()
+  (id, quotas) = (ids.new(), Given<Quotas>.get())
   database.write(request, caller, (state, tx) => {
-    member = state.projects.writer(tx, project)
-    state.drafts.add(member, id, draft, Given<Quotas>.get())
-    state.glossary.check_revision(member, draft)
-    Created(draft_reply(id, draft)).respond()
+    answer_create(edit state, tx, project, id, draft, quotas)
   })
 }
 
-data Search is http.Query { q: SearchText = "" }
+pub fn answer_create(
+  edit state: State,
+  tx: Tx,
+  project: Str,
+  id: Str,
+  draft: Proposal,
+  quotas: Quotas,
+) -> Response {
+  member = state.projects.writer(tx, project)
+  state.drafts.add(member, id, draft, quotas)
+  state.glossary.check_revision(member, draft)
+  Created(draft_reply(id, draft)).respond()
+}
 
-data DraftPage { drafts: List<DraftReply>, next: Text? }
-DraftPage is Json { writes_null = true }
+pub data Search is http.Query { q: SearchText = "" }
+
+pub data DraftPage { drafts: List<DraftReply>, next: Text? }
+pub DraftPage is Json { writes_null = true }
 
 fn list(
   caller: SignedIn<Text>,
@@ -54,18 +66,26 @@ fn list(
   asked: Search,
   paging: Paging,
 ) -> DraftPage {
-  wanted = words.key(asked.q)
-  database.read(request, state => {
-    member = state.projects.reader(caller, project)
-    page = state.drafts.search(member, wanted, paging)
-    DraftPage { drafts: page.items.map(((id, draft)) => draft_reply(id, draft)), next: page.next }
-  })
+  database.read(request, state => answer_list(state, caller, project, asked, paging))
+}
+
+pub fn answer_list(
+  state: State,
+  caller: SignedIn<Text>,
+  project: Str,
+  asked: Search,
+  paging: Paging,
+) -> DraftPage {
+  page = state.drafts.search(state.projects.reader(caller, project), words.key(asked.q), paging)
+  DraftPage { drafts: page.items.map(((id, draft)) => draft_reply(id, draft)), next: page.next }
 }
 
 fn show(caller: SignedIn<Text>, request: Request, project: Str, id: Str) -> DraftReply {
-  database.read(request, state => {
-    draft_reply(id, state.drafts.get(state.projects.reader(caller, project), id))
-  })
+  database.read(request, state => answer_show(state, caller, project, id))
+}
+
+pub fn answer_show(state: State, caller: SignedIn<Text>, project: Str, id: Str) -> DraftReply {
+  draft_reply(id, state.drafts.get(state.projects.reader(caller, project), id))
 }
 
 fn rewrite(
@@ -75,27 +95,39 @@ fn rewrite(
   id: Str,
   draft: Proposal,
 ) -> Response {
-  database.write(request, caller, (state, tx) => {
-    member = state.projects.writer(tx, project)
-    state.drafts.replace(member, id, draft)
-    state.glossary.check_revision(member, draft)
-    http.json_of(200, draft_reply(id, draft))
-  })
+  database.write(request, caller, (state, tx) => answer_rewrite(edit state, tx, project, id, draft))
+}
+
+pub fn answer_rewrite(
+  edit state: State,
+  tx: Tx,
+  project: Str,
+  id: Str,
+  draft: Proposal,
+) -> Response {
+  member = state.projects.writer(tx, project)
+  state.drafts.replace(member, id, draft)
+  state.glossary.check_revision(member, draft)
+  http.json_of(200, draft_reply(id, draft))
 }
 
 fn discard(caller: SignedIn<Text>, request: Request, project: Str, id: Str) -> Response {
-  database.write(request, caller, (state, tx) => {
-    _ = state.drafts.remove(state.projects.writer(tx, project), id)
-    http.empty(204)
-  })
+  database.write(request, caller, (state, tx) => answer_discard(edit state, tx, project, id))
+}
+
+pub fn answer_discard(edit state: State, tx: Tx, project: Str, id: Str) -> Response {
+  _ = state.drafts.remove(state.projects.writer(tx, project), id)
+  http.empty(204)
+}
+
+fn submit(caller: SignedIn<Text>, request: Request, project: Str, id: Str) -> Response {
+  quotas = Given<Quotas>.get()
+  database.write(request, caller, (state, tx) => answer_submit(edit state, tx, project, id, quotas))
 }
 
 // The draft becomes a rendering with the same id, which the whole project can see.
-fn submit(caller: SignedIn<Text>, request: Request, project: Str, id: Str) -> Response {
-  database.write(request, caller, (state, tx) => {
-    member = state.projects.writer(tx, project)
-    draft = state.drafts.remove(member, id)
-    rendering = state.glossary.submit(member, id, draft, tx.now, Given<Quotas>.get())
-    Created(rendering_reply(id, rendering)).respond()
-  })
+pub fn answer_submit(edit state: State, tx: Tx, project: Str, id: Str, quotas: Quotas) -> Response {
+  member = state.projects.writer(tx, project)
+  draft = state.drafts.remove(member, id)
+  Created(rendering_reply(id, state.glossary.submit(member, id, draft, tx.now, quotas))).respond()
 }

@@ -2,12 +2,13 @@
 import error
 import json { Json }
 import server/http { Request, Response, SignedIn }
+import server/saved_state { Tx }
 import server/verbs { Verbs }
 import ../glossary { Filter }
 import ../paging { Paging }
 import ../rendering { Rendering, Stamp, Status, Veto }
 import ../scope { Chapter, Scope }
-import ../state { database }
+import ../state { State, database }
 import ../words { Note, Phrase, SearchText }
 
 pub fn add_routes(edit router: http.Router<Text>) {
@@ -49,7 +50,7 @@ pub fn rendering_reply(id: Str, rendering: Rendering) -> RenderingReply {
   }
 }
 
-data Question is http.Query { term: Phrase, chapter: Chapter }
+pub data Question is http.Query { term: Phrase, chapter: Chapter }
 
 fn look_up(
   caller: SignedIn<Text>,
@@ -57,20 +58,27 @@ fn look_up(
   project: Str,
   asked: Question,
 ) -> RenderingReply {
-  database.read(request, state => {
-    member = state.projects.reader(caller, project)
-    (id, rendering) = state.glossary.look_up(member, asked.term, asked.chapter)
-      else fail error.new(404, "No approved rendering covers that chapter.", code: "no_rendering")
-
-    rendering_reply(id, rendering)
-  })
+  database.read(request, state => answer_look_up(state, caller, project, asked))
 }
 
-data Search is http.Query { term: Phrase?, status: Status?, q: SearchText = "" }
+pub fn answer_look_up(
+  state: State,
+  caller: SignedIn<Text>,
+  project: Str,
+  asked: Question,
+) -> RenderingReply {
+  member = state.projects.reader(caller, project)
+  (id, rendering) = state.glossary.look_up(member, asked.term, asked.chapter)
+    else fail error.new(404, "No approved rendering covers that chapter.", code: "no_rendering")
+
+  rendering_reply(id, rendering)
+}
+
+pub data Search is http.Query { term: Phrase?, status: Status?, q: SearchText = "" }
 
 // `total` counts the matches on every page.
-data RenderingPage { renderings: List<RenderingReply>, total: Int, next: Text? }
-RenderingPage is Json { writes_null = true }
+pub data RenderingPage { renderings: List<RenderingReply>, total: Int, next: Text? }
+pub RenderingPage is Json { writes_null = true }
 
 fn search(
   caller: SignedIn<Text>,
@@ -79,32 +87,44 @@ fn search(
   asked: Search,
   paging: Paging,
 ) -> RenderingPage {
+  database.read(request, state => answer_search(state, caller, project, asked, paging))
+}
+
+pub fn answer_search(
+  state: State,
+  caller: SignedIn<Text>,
+  project: Str,
+  asked: Search,
+  paging: Paging,
+) -> RenderingPage {
+  member = state.projects.reader(caller, project)
   filter = Filter { term: asked.term, status: asked.status, wanted: words.key(asked.q) }
-  database.read(request, state => {
-    member = state.projects.reader(caller, project)
-    page = state.glossary.search(member, filter, paging)
-    RenderingPage {
-      renderings: page.items.map(((id, rendering)) => rendering_reply(id, rendering)),
-      total: state.glossary.count(member, filter),
-      next: page.next,
-    }
-  })
+  page = state.glossary.search(member, filter, paging)
+  RenderingPage {
+    renderings: page.items.map(((id, rendering)) => rendering_reply(id, rendering)),
+    total: state.glossary.count(member, filter),
+    next: page.next,
+  }
 }
 
 fn show(caller: SignedIn<Text>, request: Request, project: Str, id: Str) -> RenderingReply {
-  database.read(request, state => {
-    rendering_reply(id, state.glossary.get(state.projects.reader(caller, project), id))
-  })
+  database.read(request, state => answer_show(state, caller, project, id))
+}
+
+pub fn answer_show(state: State, caller: SignedIn<Text>, project: Str, id: Str) -> RenderingReply {
+  rendering_reply(id, state.glossary.get(state.projects.reader(caller, project), id))
 }
 
 fn approve(caller: SignedIn<Text>, request: Request, project: Str, id: Str) -> Response {
-  database.write(request, caller, (state, tx) => {
-    approved = state.glossary.approve(state.projects.writer(tx, project), id, tx.now)
-    http.json_of(200, rendering_reply(id, approved))
-  })
+  database.write(request, caller, (state, tx) => answer_approve(edit state, tx, project, id))
 }
 
-data Objection is Json { reason: Note = "" }
+pub fn answer_approve(edit state: State, tx: Tx, project: Str, id: Str) -> Response {
+  approved = state.glossary.approve(state.projects.writer(tx, project), id, tx.now)
+  http.json_of(200, rendering_reply(id, approved))
+}
+
+pub data Objection is Json { reason: Note = "" }
 
 fn veto(
   caller: SignedIn<Text>,
@@ -113,8 +133,10 @@ fn veto(
   id: Str,
   why: Objection,
 ) -> Response {
-  database.write(request, caller, (state, tx) => {
-    vetoed = state.glossary.veto(state.projects.writer(tx, project), id, why.reason, tx.now)
-    http.json_of(200, rendering_reply(id, vetoed))
-  })
+  database.write(request, caller, (state, tx) => answer_veto(edit state, tx, project, id, why))
+}
+
+pub fn answer_veto(edit state: State, tx: Tx, project: Str, id: Str, why: Objection) -> Response {
+  vetoed = state.glossary.veto(state.projects.writer(tx, project), id, why.reason, tx.now)
+  http.json_of(200, rendering_reply(id, vetoed))
 }
