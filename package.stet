@@ -12,4 +12,4 @@ limits src/main.stet
   nobody may use members.set_name, members.change_name, members.remove_account, members.delete_account
   // No other route can look at drafts, so none can count them, search them or mention them.
   only src/state, src/routes/draft_routes may use src/drafts.stet except src/drafts.DraftIndexes.add_keys
-  only src/main may use src/routes/draft_routes.stet
+  only src/main, src/privacy may use src/routes/draft_routes.stet

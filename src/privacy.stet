@@ -1,0 +1,158 @@
+// Proves that no reply gives a hint of anyone else's drafts. Nothing calls this code.
+//
+// The proofs call the `answer_` functions in routes/, so a handler must only pass its inputs on to
+// one of those. Add a case below for each new route.
+import error
+import json { Json }
+import server/http { Response, SignedIn }
+import server/saved_state { Tx }
+import ./paging { Paging }
+import ./proposal { Proposal }
+import ./quotas { Quotas }
+import ./routes/draft_routes
+import ./routes/project_routes
+import ./routes/rendering_routes
+import ./state { State }
+
+// ## Every route that reads or changes the State
+
+// Who is asking, and about which project. A read goes by `caller`, and a write by `tx`.
+pub data Asker { caller: SignedIn<Text>, tx: Tx, project: Text } where caller.id == tx.user_id
+
+// Each case has its route's other inputs, where a text is an id. One proof can't take in all of the
+// routes, so they're in three groups.
+pub type ProjectCall =
+  | create(project_routes.NewProject)
+  | list(Paging)
+  | show
+  | list_team
+  | set_role(project_routes.NewRole)
+  | remove_member(Text)
+
+pub type RenderingCall =
+  | look_up(rendering_routes.Question)
+  | search(rendering_routes.Search, Paging)
+  | show(Text)
+  | approve(Text)
+  | veto(Text, rendering_routes.Objection)
+
+pub type DraftCall =
+  | create(Text, Proposal, Quotas)
+  | list(draft_routes.Search, Paging)
+  | show(Text)
+  | rewrite(Text, Proposal)
+  | discard(Text)
+  | submit(Text, Quotas)
+
+fn ProjectCall.answer(self, edit state: State, asker: Asker) -> Response {
+  Asker { caller, project, .. } = asker
+  var tx = copy asker.tx
+  match self {
+    :create(new) => project_routes.answer_create(edit state, tx, project, new)
+    :list(paging) => ok(project_routes.answer_list(state, caller, paging))
+    :show => ok(project_routes.answer_show(state, caller, project))
+    :list_team => ok(project_routes.answer_list_team(state, caller, project))
+    // allow(lost-edit): each run needs a Tx of its own, and neither is saved.
+    :set_role(new) => project_routes.answer_set_role(edit state, edit tx, project, new)
+    :remove_member(id) => project_routes.answer_remove_member(edit state, edit tx, project, id)
+  }
+}
+
+fn RenderingCall.answer(self, edit state: State, asker: Asker) -> Response {
+  Asker { caller, tx, project } = asker
+  match self {
+    :look_up(asked) => ok(rendering_routes.answer_look_up(state, caller, project, asked))
+    :search(asked, page) => ok(rendering_routes.answer_search(state, caller, project, asked, page))
+    :show(id) => ok(rendering_routes.answer_show(state, caller, project, id))
+    :approve(id) => rendering_routes.answer_approve(edit state, tx, project, id)
+    :veto(id, why) => rendering_routes.answer_veto(edit state, tx, project, id, why)
+  }
+}
+
+fn DraftCall.answer(self, edit state: State, asker: Asker) -> Response {
+  Asker { caller, tx, project } = asker
+  match self {
+    :create(id, draft, quotas) => {
+      draft_routes.answer_create(edit state, tx, project, id, draft, quotas)
+    }
+    :list(asked, paging) => ok(draft_routes.answer_list(state, caller, project, asked, paging))
+    :show(id) => ok(draft_routes.answer_show(state, caller, project, id))
+    :rewrite(id, draft) => draft_routes.answer_rewrite(edit state, tx, project, id, draft)
+    :discard(id) => draft_routes.answer_discard(edit state, tx, project, id)
+    :submit(id, quotas) => draft_routes.answer_submit(edit state, tx, project, id, quotas)
+  }
+}
+
+fn ok(reply: any Json) -> Response { http.json_of(200, reply) }
+
+// ## Comparing two runs
+
+// A refusal could give a hint too, so it's caught and compared.
+type Outcome = replied(Response) | refused(error.Error)
+
+inline fn outcome_of(answer: fn() -> Response fails error.Error) -> Outcome {
+  :replied(answer() catch refusal { return :refused(refusal) })
+}
+
+// This names no other part, so it also covers any that's added later.
+pub spec fn differ_only_in_drafts(one: State, other: State) -> Bool {
+  identical(State { ..one, drafts: other.drafts }, other)
+}
+
+// Whether a call gets the same reply or refusal in two states, and leaves them alike but for their
+// drafts.
+inline fn cannot_tell_apart(
+  edit one: State,
+  edit other: State,
+  answer: fn(edit State) -> Response fails error.Error,
+) -> ProofOnly<Bool> fails nothing {
+  here = outcome_of(() => answer(edit one))
+  there = outcome_of(() => answer(edit other))
+  proof_only(identical(here, there) and differ_only_in_drafts(one, other))
+}
+
+// ## Drafts make no difference to anyone else
+// The two states may have any drafts at all: none, rewritten ones, or a full quota.
+
+pub fn project_routes_ignore_drafts(
+  edit one: State,
+  edit other: State,
+  asker: Asker,
+  call: ProjectCall,
+) -> ProofOnly<Bool> fails nothing {
+  proved require differ_only_in_drafts(one, other)
+  claim result
+
+  cannot_tell_apart(edit one, edit other, state => call.answer(edit state, asker))
+}
+
+pub fn rendering_routes_ignore_drafts(
+  edit one: State,
+  edit other: State,
+  asker: Asker,
+  call: RenderingCall,
+) -> ProofOnly<Bool> fails nothing {
+  proved require differ_only_in_drafts(one, other)
+  claim result
+
+  cannot_tell_apart(edit one, edit other, state => call.answer(edit state, asker))
+}
+
+// An author, an editor or an outsider changes nothing, and gets a refusal that can be worked out
+// from the team alone.
+pub fn draft_routes_tell_other_roles_nothing(
+  edit state: State,
+  asker: Asker,
+  call: DraftCall,
+) -> ProofOnly<Bool> fails nothing {
+  proved require state.projects.role_of(asker.project, asker.caller.id) != :translator
+  claim result
+
+  by_team = outcome_of(() => {
+    state.projects.reader(asker.caller, asker.project).require_role(:translator)
+    http.empty(204)
+  })
+
+  outcome = outcome_of(() => call.answer(edit state, asker))
+  proof_only(outcome is :refused(_) and identical(outcome, by_team) and identical(state, old state))
+}
