@@ -130,13 +130,12 @@ spec fn Drafts.has_own(self, member: Member, id: Str) -> Bool {
 }
 
 // Whether these are the drafts `before`, but with that one saved, or removed if it's none.
-pub spec fn Drafts.is_after_setting(
-  self,
-  before: Drafts,
-  key: (Text, Text, Text),
-  draft: Proposal?,
-) -> Bool {
-  @rows.row(key) == draft and @rows.differs_only_at(before.rows, key)
+spec fn Drafts.is_after_setting(self, before: Drafts, key: DraftKey, draft: Proposal?) -> Bool {
+  @rows.row(key) == draft and @differ_only_at(before, key)
+}
+
+pub spec fn Drafts.differ_only_at(self, others: Drafts, key: (Text, Text, Text)) -> Bool {
+  @rows.differs_only_at(others.rows, key)
 }
 
 // ## Rules for every change

@@ -99,6 +99,10 @@ pub spec fn differ_only_in_drafts(one: State, other: State) -> Bool {
   identical(State { ..one, drafts: other.drafts }, other)
 }
 
+pub spec fn differ_only_in_draft_at(one: State, other: State, key: (Text, Text, Text)) -> Bool {
+  differ_only_in_drafts(one, other) and other.drafts.differ_only_at(one.drafts, key)
+}
+
 // Whether a call gets the same reply or refusal in two states, and leaves them alike but for their
 // drafts.
 inline fn cannot_tell_apart(
@@ -111,7 +115,7 @@ inline fn cannot_tell_apart(
   proof_only(identical(here, there) and differ_only_in_drafts(one, other))
 }
 
-// ## Drafts make no difference to anyone else
+// ## Drafts make no difference to an author, an editor or an outsider
 // The two states may have any drafts at all: none, rewritten ones, or a full quota.
 
 pub fn project_routes_ignore_drafts(
@@ -155,4 +159,70 @@ pub fn draft_routes_tell_other_roles_nothing(
 
   outcome = outcome_of(() => call.answer(edit state, asker))
   proof_only(outcome is :refused(_) and identical(outcome, by_team) and identical(state, old state))
+}
+
+// ## Nor do they to another translator
+// Here the states differ in whether the draft at `key` was saved, rewritten or discarded. A proof
+// can't compare two pages, so for lists, see the claim on `Drafts.search`.
+
+// So nobody else's draft counts toward a translator's quota.
+pub fn saving_ignores_other_peoples_drafts(
+  edit one: State,
+  edit other: State,
+  key: (Text, Text, Text),
+  asker: Asker,
+  call: DraftCall,
+) -> ProofOnly<Bool> fails nothing {
+  proved require differ_only_in_draft_at(one, other, key)
+  proved require call is :create(_, _, _) and key.1 != asker.caller.id
+  claim result
+
+  cannot_tell_apart(edit one, edit other, state => call.answer(edit state, asker))
+}
+
+pub fn opening_or_editing_ignores_every_other_draft(
+  edit one: State,
+  edit other: State,
+  key: (Text, Text, Text),
+  asker: Asker,
+  call: DraftCall,
+) -> ProofOnly<Bool> fails nothing {
+  proved require differ_only_in_draft_at(one, other, key)
+  proved require call is :show(id) | :rewrite(id, _) | :discard(id)
+    and key != (asker.project, asker.caller.id, id)
+  claim result
+
+  cannot_tell_apart(edit one, edit other, state => call.answer(edit state, asker))
+}
+
+// The author sees what's submitted, so that mustn't depend even on its own translator's other
+// drafts.
+pub fn submitting_ignores_every_other_draft(
+  edit one: State,
+  edit other: State,
+  key: (Text, Text, Text),
+  asker: Asker,
+  call: DraftCall,
+) -> ProofOnly<Bool> fails nothing {
+  proved require differ_only_in_draft_at(one, other, key)
+  proved require call is :submit(id, _) and key != (asker.project, asker.caller.id, id)
+  claim result
+
+  cannot_tell_apart(edit one, edit other, state => call.answer(edit state, asker))
+}
+
+// ## Drafting leaves no trace anywhere else
+
+// Only a submission that's accepted changes anything but drafts. So the proofs above cover whatever
+// translators do in private, even if it's refused.
+pub fn drafting_changes_only_drafts(
+  edit state: State,
+  asker: Asker,
+  call: DraftCall,
+) -> ProofOnly<Bool> fails nothing {
+  claim result
+
+  outcome = outcome_of(() => call.answer(edit state, asker))
+  is_submitted = call is :submit(_, _) and outcome is :replied(_)
+  proof_only(is_submitted or differ_only_in_drafts(old state, state))
 }
