@@ -1,4 +1,5 @@
-// Proves that no reply gives a hint of anyone else's drafts. Nothing calls this code.
+// Proves that no reply gives a hint of anyone else's drafts, or of a project that its caller isn't
+// on. Nothing calls this code.
 //
 // The proofs call the `answer_` functions in routes/, so a handler must only pass its inputs on to
 // one of those. Add a case below for each new route.
@@ -225,4 +226,54 @@ pub fn drafting_changes_only_drafts(
   outcome = outcome_of(() => call.answer(edit state, asker))
   is_submitted = call is :submit(_, _) and outcome is :replied(_)
   proof_only(is_submitted or differ_only_in_drafts(old state, state))
+}
+
+// ## Outsiders
+
+// Whether the caller gets a plain 404, as if there were no such project, and changes nothing.
+inline fn is_turned_away(
+  edit state: State,
+  answer: fn(edit State) -> Response fails error.Error,
+) -> ProofOnly<Bool> fails nothing {
+  spec before = state
+  outcome = outcome_of(() => answer(edit state))
+  proof_only(
+    outcome is :refused(refusal)
+      and identical(refusal, error.not_found())
+      and identical(state, before)
+  )
+}
+
+pub fn project_routes_turn_outsiders_away(
+  edit state: State,
+  asker: Asker,
+  call: ProjectCall,
+) -> ProofOnly<Bool> fails nothing {
+  proved require state.projects.role_of(asker.project, asker.caller.id) is none
+  proved require call is not :create(_) | :list(_)  // These don't name a project.
+  claim result
+
+  is_turned_away(edit state, it => call.answer(edit it, asker))
+}
+
+pub fn rendering_routes_turn_outsiders_away(
+  edit state: State,
+  asker: Asker,
+  call: RenderingCall,
+) -> ProofOnly<Bool> fails nothing {
+  proved require state.projects.role_of(asker.project, asker.caller.id) is none
+  claim result
+
+  is_turned_away(edit state, it => call.answer(edit it, asker))
+}
+
+pub fn draft_routes_turn_outsiders_away(
+  edit state: State,
+  asker: Asker,
+  call: DraftCall,
+) -> ProofOnly<Bool> fails nothing {
+  proved require state.projects.role_of(asker.project, asker.caller.id) is none
+  claim result
+
+  is_turned_away(edit state, it => call.answer(edit it, asker))
 }

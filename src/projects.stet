@@ -106,6 +106,8 @@ pub spec fn Projects.is_seated(self, member: Member, project_id: Str, user_id: S
 // ## Reading
 
 pub fn Projects.get(self, member: Member) -> Project {
+  claim @by_id.row(member.project_id) == result
+
   @by_id.get(member.project_id) else panic("a project is never removed")
 }
 
@@ -124,6 +126,8 @@ pub fn Projects.page_for<T: Owned>(
 
 // Everyone on the project, by user id.
 pub fn Projects.team(self, member: Member) -> List<(Text, Seat)> {
+  claim every item in result { @seats.row((member.project_id, item.0)) == item.1 }
+
   @seats.all().under(member.project_id).map(row => (row.key().1, row.value()))
 }
 
