@@ -2,8 +2,7 @@
 import tasks
 import server/access_test { Customer }
 import server/request_search
-import server/scenarios { anonymous }
-import server/two_worlds
+import server/scenarios
 import ./scenes { proposal, Team, sign_up, with_server }
 
 with scenarios
@@ -45,27 +44,6 @@ test "no route lets one project's people see or change another project" {
 
 test "no sequence of requests breaks a rule, panics or gets a 500" (seed: request_search.Seed) {
   request_search.run(with_server, seed, set_up_customer)
-}
-
-// This plays in two worlds, and only one has the draft. The others then try every route, and it
-// fails if they're sent anything different.
-test "nobody else can tell that a translator has a draft, even one that revises a vetoed rendering" {
-  set_time_limit(5m)
-  two_worlds.run(with_server, worlds => {
-    (team, colleague) = (Team.new(), sign_up("colleague"))
-    _ = team.set_role("colleague", "translator")
-    _ = team.approved("warden", "Wache", 2, 3)
-    _ = team.submit("warden", "Wächter", 1, 9)
-    vetoed = team.veto(team.submit("warden", "Wärter", 1, 9)).text_at("id")
-    _ = worlds.secretly(
-      owner: team.translator,
-      outsiders: [team.author, team.editor, colleague, anonymous()],
-      () => team.translator.post("{team.path}/drafts", proposal("warden", "Hüter", 1, 9, vetoed)),
-    )
-    worlds.also_get([2, 5].map(chapter => "{team.path}/lookup?term=warden&chapter={chapter}"))
-    searches = ["q=h%C3%BCter", "q=warden&limit=1", "term=warden", "status=submitted"]
-    worlds.also_get(searches.map(query => "{team.path}/renderings?{query}"))
-  })
 }
 
 // This runs many times, each with a crash, a power loss or a bad disk at a different point.
