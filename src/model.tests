@@ -1,134 +1,436 @@
 // Compares the server with a plain list, which is written from the spec's words and calls none of
 // the server's code.
+import json { Json }
 import random
-import server/scenarios { kill, power_loss, start }
-import ./scenes { Team, with_server }
+import server/scenarios { TestClient, kill, power_loss, start }
+import ./scenes { Team, is_refusal, proposal, sign_up, with_server }
 
 with scenarios
 
-// Two terms and five chapters, so that scopes often overlap and tie.
-type Term = ash | mist
+// ## What can happen
+
+// They begin in these roles, where the colleague is a second translator. The editor is the owner.
+type Person = editor | translator | author | colleague
+type Role = translator | editor | author
+
+fn Person.account(self) -> Text { "salt-{@name}" }
+
+// Two terms and five chapters, so that scopes often overlap and tie. A list has them in this order.
+type Term = ash | eowyn
+type Spelling = plain | capitals | retyped
 type Start = Int where 1 <= it <= 3
 type Length = Int where 1 <= it <= 3
-type Pick = Int where 0 <= it <= 11
 
-type Stage = drafted | submitted | approved | vetoed
-
-// `add` takes a new entry as far as that stage. The others act on an earlier one.
-type Action = add(Term, Start, Length, Stage) | advance(Pick) | veto(Pick) | crash | lose_power
-type Actions = List<Action> where it.size <= 14
-
-data Entry { id: Text, term: Term, chapters: List<Int>, stage: Stage }
-
-type Model { team: Team, entries: List<Entry> = [] }
-
-// An entry's words are its position in the list.
-fn Model.add(edit self, term: Term, first: Start, length: Length, stage: Stage) {
-  at = @entries.size
-  draft = @team.draft(term.name, "{at}", first, first + length - 1)
-  id = draft.cut_last('/').1 else never
-  @entries.push(Entry {
-    id,
-    term,
-    chapters: List.filled_by(length, i => first + i),
-    stage: :drafted,
-  })
-
-  if stage != :drafted { @submit(at) }
-  if stage is :approved | :vetoed { @approve(at) }
-  if stage == :vetoed { @veto(at) }
+table spelled(term: Term, spelling: Spelling) -> Str {
+  :ash   | :plain    => "grey ash"
+  :ash   | :capitals => "Grey ASH"
+  :ash   | :retyped  => " grey \u{a0}ash "
+  :eowyn | :plain    => "éowyn"
+  :eowyn | :capitals => "ÉOWYN"
+  :eowyn | :retyped  => "e\u{301}owyn"
 }
 
-fn Model.submit(edit self, at: Int) {
-  expect @team.translator.post("{@team.path}/drafts/{@entries[at].id}/submit", "").status() == 201
-  @entries[at].stage = :submitted
+table Word | text: Str {
+  keeper   | "Hüter"
+  guard    | "Wache"
 }
 
-fn Model.approve(edit self, at: Int) {
+data Wording { term: Term, spelling: Spelling, word: Word, first: Start, length: Length }
+
+fn Wording.chapters(self) -> List<Int> { List.filled_by(@length, i => @first + i) }
+
+type Stage = drafted | discarded | submitted | approved | vetoed
+
+// `add` drafts, submits and approves a new entry. `revise` drafts one that revises an earlier one.
+type Kind =
+  | add
+  | draft
+  | revise
+  | rewrite
+  | discard
+  | submit
+  | approve
+  | veto
+  | give_role
+  | remove
+  | crash
+  | lose_power
+
+type Pick = Int where 0 <= it <= 59
+
+// `pick` chooses an entry or a role. A step that `is_sensible` is taken by someone who may, on an
+// entry that's ready for it, if there are any. Otherwise it's taken by `person`, on any entry.
+data Step { kind: Kind, is_sensible: Bool, person: Person, pick: Pick, wording: Wording }
+type Steps = List<Step> where it.size <= 14
+
+fn one_of<T: Copy>(edit rng: random.Rng, choices: [T]) -> T { choices[rng.below(choices.size)] }
+
+fn random_step(edit rng: random.Rng, kind: Kind) -> Step {
+  Step {
+    kind,
+    is_sensible: rng.below(4) > 0,
+    person: one_of(edit rng, Person.all),
+    pick: rng.below(60),
+    wording: Wording {
+      term: one_of(edit rng, Term.all),
+      spelling: one_of(edit rng, Spelling.all),
+      word: one_of(edit rng, Word.all),
+      first: 1 + rng.below(3),
+      length: 1 + rng.below(3),
+    },
+  }
+}
+
+// ## The model
+
+data Entry {
+  id: Text,
+  writer: Person,
+  wording: Wording,
+  revises: Text?,
+  stage: Stage = :drafted,
+  approver: Person? = none,
+  vetoer: Person? = none,
+}
+
+fn Entry.is_shared(self) -> Bool { @stage is :submitted | :approved | :vetoed }
+
+type Model {
+  team: Team,
+  colleague: TestClient,
+  user_ids: List<Text> = [],
+  roles: List<Role?> = [Role.editor, Role.translator, Role.author, Role.translator],
+  entries: List<Entry> = [],
+}
+
+fn Model.new() -> Model {
+  var model = Model { team: Team.new(), colleague: sign_up(Person.colleague.account()) }
+  for person in Person.all {
+    role = model.roles[Int(person)] else never
+    model.user_ids.push(model.team.set_role(person.account(), role.name).text_at("id"))
+  }
+
+  model
+}
+
+fn Model.client(self, person: Person) -> TestClient {
+  match person {
+    :editor => @team.editor
+    :translator => @team.translator
+    :author => @team.author
+    :colleague => @colleague
+  }
+}
+
+// The status that someone without the role gets.
+fn Model.refusal(self, person: Person, role: Role) -> Int? {
+  held = @roles[Int(person)] else return 404
+  if held == role { none } else { 403 }
+}
+
+fn Model.draft_refusal(self, person: Person, at: Int) -> Int? {
+  is_own = @entries[at].stage == :drafted and @entries[at].writer == person
+  @refusal(person, :translator) else if is_own { none } else { 404 }
+}
+
+fn Model.revision_refusal(self, wording: Wording, revises: Text?) -> Int? {
+  id = try revises
+  is_fair =
+    @entries.any(it => it.id == id and it.stage == :vetoed and it.wording.term == wording.term)
+  if is_fair { none } else { 422 }
+}
+
+fn body_of(wording: Wording, revises: Text?) -> Text {
+  Wording { term, spelling, word, first, length } = wording
+  proposal(spelled(term, spelling), word.text, first, first + length - 1, revises)
+}
+
+fn Model.draft(edit self, by: Person, wording: Wording, revises: Text?) {
+  refusal = @refusal(by, :translator) else @revision_refusal(wording, revises)
+  reply = @client(by).post("{@team.path}/drafts", body_of(wording, revises))
+  expect reply.status() == (refusal else 201)
+  if refusal is none {
+    @entries.push(Entry { id: reply.text_at("id"), writer: by, wording, revises })
+  }
+}
+
+// A revision stays one, so it can't be rewritten to another term.
+fn Model.rewrite(edit self, by: Person, at: Int, wording: Wording) {
+  Entry { id, revises, .. } = @entries[at]
+  refusal = @draft_refusal(by, at) else @revision_refusal(wording, revises)
+  reply = @client(by).put("{@team.path}/drafts/{id}", body_of(wording, revises))
+  expect reply.status() == (refusal else 200)
+  if refusal is none { @entries[at].wording = wording }
+}
+
+fn Model.discard(edit self, by: Person, at: Int) {
+  refusal = @draft_refusal(by, at)
+  expect @client(by).delete("{@team.path}/drafts/{@entries[at].id}").status() == (refusal else 204)
+  if refusal is none { @entries[at].stage = :discarded }
+}
+
+fn Model.submit(edit self, by: Person, at: Int) {
+  refusal = @draft_refusal(by, at)
+  reply = @client(by).post("{@team.path}/drafts/{@entries[at].id}/submit", "")
+  expect reply.status() == (refusal else 201)
+  if refusal is none { @entries[at].stage = :submitted }
+}
+
+fn Model.approve(edit self, by: Person, at: Int) {
   entry = copy @entries[at]
+  chapters = entry.wording.chapters()
   would_tie = @entries.any(other => {
     other.stage == :approved
-      and other.term == entry.term
-      and other.chapters.size == entry.chapters.size
-      and other.chapters.any(chapter => entry.chapters.has(chapter))
+      and other.wording.term == entry.wording.term
+      and other.wording.length == chapters.size
+      and other.wording.chapters().any(chapter => chapters.has(chapter))
   })
 
-  expected = if entry.stage == :submitted and not would_tie { 200 } else { 409 }
-  expect @team.approve("{@team.path}/renderings/{entry.id}").status() == expected
-  if expected == 200 { @entries[at].stage = :approved }
+  expected = @refusal(by, :editor) else match entry.stage {
+    :drafted | :discarded => 404
+    :submitted => if would_tie { 409 } else { 200 }
+    :approved | :vetoed => 409
+  }
+
+  expect @client(by).post("{@team.path}/renderings/{entry.id}/approve", "").status() == expected
+  if expected == 200 {
+    @entries[at] = Entry { ..entry, stage: :approved, approver: by }
+  }
 }
 
-fn Model.veto(edit self, at: Int) {
-  expected = match @entries[at].stage {
-    :drafted => 404
+fn Model.veto(edit self, by: Person, at: Int) {
+  entry = copy @entries[at]
+  expected = @refusal(by, :author) else match entry.stage {
+    :drafted | :discarded => 404
     :submitted | :approved => 200
     :vetoed => 409
   }
 
-  expect @team.veto("{@team.path}/renderings/{@entries[at].id}").status() == expected
-  if expected == 200 { @entries[at].stage = :vetoed }
+  expect @client(by).post("{@team.path}/renderings/{entry.id}/veto", `{}`).status() == expected
+  if expected == 200 { @entries[at] = Entry { ..entry, stage: :vetoed, vetoer: by } }
 }
 
-fn Model.applies(self, term: Term, chapter: Int) -> Text? {
-  for length in 1..=3 {
-    var found = List<Text>()
-    for at, entry in @entries {
-      fits = entry.chapters.size == length and entry.chapters.has(chapter)
-      if fits and entry.term == term and entry.stage == :approved { found.push("{at}") }
+fn Model.give_role(edit self, person: Person, role: Role) {
+  expect @team.set_role(person.account(), role.name).status() == 200
+  @roles[Int(person)] = role
+}
+
+fn Model.remove(edit self, person: Person) {
+  expected = if person == :editor { 409 } else if @roles[Int(person)] is none { 404 } else { 204 }
+  expect @team.editor.delete("{@team.path}/members/{@user_ids[Int(person)]}").status() == expected
+  if expected == 204 { @roles[Int(person)] = none }
+}
+
+fn Model.actor(self, step: Step, role: Role) -> Person {
+  able = Person.all.filter(person => @roles[Int(person)] == role)
+  if step.is_sensible and not able.is_empty() { able[step.pick % able.size] } else { step.person }
+}
+
+fn Model.target(self, step: Step, stages: [Stage]) -> Int {
+  var ready = List<Int>()
+  for at, entry in @entries {
+    if not step.is_sensible or stages.has(entry.stage) { ready.push(at) }
+  }
+
+  if ready.is_empty() { step.pick % @entries.size } else { ready[step.pick % ready.size] }
+}
+
+fn Model.act(edit self, step: Step) {
+  Step { kind, is_sensible, person, pick, wording } = step
+  match kind {
+    :add => {
+      at = @entries.size
+      writer = @actor(step, :translator)
+      @draft(writer, wording, none)
+      if at == @entries.size { return }
+      @submit(writer, at)
+      @approve(@actor(step, :editor), at)
     }
+    :draft => @draft(@actor(step, :translator), wording, none)
+    :revise => @draft(@actor(step, :translator), wording, @entries[@target(step, [:vetoed])].id)
+    :rewrite | :discard | :submit => {
+      at = @target(step, [:drafted])
+      by = if is_sensible { @entries[at].writer } else { person }
+      if kind == :rewrite { @rewrite(by, at, wording) }
+      if kind == :discard { @discard(by, at) }
+      if kind == :submit { @submit(by, at) }
+    }
+    :approve => @approve(@actor(step, :editor), @target(step, [:submitted]))
+    :veto => @veto(@actor(step, :author), @target(step, [:submitted, :approved]))
+    :give_role => @give_role(person, Role.all[pick % 3])
+    :remove => @remove(person)
+    :crash => {
+      kill()
+      start([])
+    }
+    :lose_power => {
+      power_loss()
+      start([])
+    }
+  }
+}
+
+// ## What people are shown
+
+data Chapters { first: Int, last: Int }
+data Signed { by: Text }
+
+// A draft has none of the last four.
+data Item is Json {
+  id: Text,
+  term: Text,
+  text: Text,
+  scope: Chapters,
+  revises: Text?,
+  status: Text?,
+  submitted: Signed?,
+  approved: Signed?,
+  vetoed: Signed?,
+}
+
+data Listing is Json {
+  drafts: List<Item> = [],
+  renderings: List<Item> = [],
+  total: Int?,
+  next: Text?,
+}
+
+fn signed(person: Person?) -> Signed? { person.map(it => Signed { by: it.account() }) }
+
+fn Entry.item(self) -> Item {
+  Wording { term, spelling, word, first, length } = @wording
+  Item {
+    id: @id,
+    term: spelled(term, spelling),
+    text: word.text,
+    scope: Chapters { first, last: first + length - 1 },
+    revises: @revises,
+    status: if @is_shared() { @stage.name } else { none },
+    submitted: if @is_shared() { signed(@writer) } else { none },
+    approved: signed(@approver),
+    vetoed: signed(@vetoer),
+  }
+}
+
+fn Model.applies(self, term: Term, chapter: Int) -> Item? {
+  for length in 1..=3 {
+    found = @entries.filter(entry => {
+      fits = entry.wording.length == length and entry.wording.chapters().has(chapter)
+      fits and entry.wording.term == term and entry.stage == :approved
+    })
 
     expect found.size <= 1
-    if found.first() is some(only) { return only }
+    if found.first() is some(only) { return only.item() }
   }
 
   none
 }
 
-fn Model.compare(self) {
+// Reads a list a page at a time. It has to have just those entries, in the order of their terms.
+fn Model.compare_list(self, person: Person, query: Str, is_wanted: fn(Entry) -> Bool) {
+  wanted = @entries.filter(is_wanted)
+  var listed = List<Item>(), cursor = ""
+  loop {
+    reply = @client(person).get("{@team.path}/{query}&limit=8&from={cursor}")
+    expect reply.status() == 200
+    page = json.decode<Listing>(reply.body)
+    if query.starts_with("renderings") { expect page.total == wanted.size }
+    listed.append(page.drafts + page.renderings)
+    cursor = page.next else break
+  }
+
+  expect listed.sorted_by(it => it.id[..]) == wanted.map(it => it.item()).sorted_by(it => it.id[..])
+  terms = listed.filter_map(item => wanted.first_where(it => it.id == item.id)?.wording.term)
+  expect terms.map(term => Int(term)).is_sorted()
+}
+
+// What to search for, and the entries that have it.
+table Needle | text: Str   | term: Term? | word: Word? {
+  anything   | ""          | none        | none
+  in_ash     | "Y  A"      | :ash        | none
+  in_eowyn   | "E\u{301}O" | :eowyn      | none
+  in_keeper  | "HÜT"       | none        | :keeper
+  in_guard   | "ache"      | none        | :guard
+}
+
+fn Needle.is_in(self, wording: Wording) -> Bool {
+  (@term is none or @term == wording.term) and (@word is none or @word == wording.word)
+}
+
+// Every lookup and list is compared, and one search of each kind.
+fn Model.compare(self, edit rng: random.Rng) {
+  reader = one_of(edit rng, Person.all.filter(person => @roles[Int(person)] is not none))
   for term in Term.all {
     for chapter in 1..=5 {
-      expect @team.applies(term.name, chapter) == @applies(term, chapter)
+      asked = spelled(term, one_of(edit rng, Spelling.all)).percent_encode()
+      reply = @client(reader).get("{@team.path}/lookup?term={asked}&chapter={chapter}")
+      answer = if is_refusal(reply, 404, "no_rendering") {
+        none
+      } else {
+        some(json.decode<Item>(reply.body))
+      }
+
+      expect answer == @applies(term, chapter)
     }
   }
 
-  expect @team.author.get("{@team.path}/renderings").int_at("total")
-    == @entries.count(entry => entry.stage != :drafted)
-  expect @team.translator.get("{@team.path}/drafts").int_at("drafts.size")
-    == @entries.count(entry => entry.stage == :drafted)
-}
+  @compare_list(reader, "renderings?q=", entry => entry.is_shared())
 
-test "the server agrees with a plain list of entries" (seed: u32, actions: Actions) {
-  set_time_limit(120s)
-  with_server(() => {
-    var model = Model { team: Team.new() }
+  needle = one_of(edit rng, Needle.all)
+  term = one_of<Term?>(edit rng, [none, Term.ash, Term.eowyn])
+  stage = one_of<Stage?>(edit rng, [none, Stage.submitted, Stage.approved, Stage.vetoed])
+  var search = "renderings?q={needle.text.percent_encode()}&status={stage?.name else ""}"
+  if term is some(only) {
+    search.add("&term={spelled(only, one_of(edit rng, Spelling.all)).percent_encode()}")
+  }
 
-    // Generated lists are mostly too short and too plain for scopes to meet, so start with a crowd.
-    var rng = random.new(seed)
-    for _ in 0..12 {
-      model.add(Term.all[rng.below(2)], 1 + rng.below(3), 1 + rng.below(3), :approved)
+  @compare_list(reader, search, entry => {
+    entry.is_shared()
+      and needle.is_in(entry.wording)
+      and (term is none or term == entry.wording.term)
+      and (stage is none or stage == entry.stage)
+  })
+
+  for person in Person.all {
+    if @refusal(person, :translator) is some(status) {
+      expect @client(person).get("{@team.path}/drafts").status() == status
+      continue
     }
 
-    model.compare()
-    for action in actions {
-      count = model.entries.size
-      match action {
-        :add(term, first, length, stage) => model.add(term, first, length, stage)
-        :advance(pick) => if count > 0 {
-          at = pick % count
-          if model.entries[at].stage == :drafted { model.submit(at) } else { model.approve(at) }
-        }
-        :veto(pick) => if count > 0 { model.veto(pick % count) }
-        :crash => {
-          kill()
-          start([])
-        }
-        :lose_power => {
-          power_loss()
-          start([])
-        }
-      }
+    for sought in [Needle.anything, needle] {
+      @compare_list(person, "drafts?q={sought.text.percent_encode()}", entry => {
+        entry.stage == :drafted and entry.writer == person and sought.is_in(entry.wording)
+      })
+    }
+  }
+}
 
-      model.compare()
+const busy_day: List<List<Kind>> = [
+  [:draft, :draft, :veto, :veto, :revise, :revise, :revise, :rewrite, :rewrite, :rewrite],
+  [:discard, :submit, :submit, :approve, :approve, :remove, :give_role, :give_role],
+]
+
+test "the server agrees with a plain list of entries" (seed: u32, steps: Steps) {
+  set_time_limit(120s)
+  with_server(() => {
+    var model = Model.new(), rng = random.new(seed)
+
+    // Generated lists are mostly too short and too plain for scopes to meet, so start with a crowd,
+    // and a history that has some of everything.
+    for _ in 0..12 {
+      model.act(Step { ..random_step(edit rng, :add), is_sensible: true })
+    }
+
+    for _ in 0..3 {
+      for kinds in busy_day {
+        for kind in kinds { model.act(random_step(edit rng, kind)) }
+        model.compare(edit rng)
+      }
+    }
+
+    for step in steps {
+      model.act(step)
+      model.compare(edit rng)
     }
   })
 }
