@@ -45,7 +45,23 @@ pub fn Drafts.search(self, member: Member, wanted: Str, paging: Paging) -> Page<
   }
 
   shelf = shelf_of(member)
-  own = @walk(shelf)
+  page_of(@walk(shelf), shelf, wanted, paging)
+}
+
+type Walk = store.Iter<DraftKey, Proposal, store.InMemory, store.ByIndex<(Text, Text, Text)>>
+
+// This is apart from `search` so that each has a short proof. As one, it was often not found.
+fn page_of(
+  take own: Walk,
+  shelf: (Text, Text),
+  wanted: Str,
+  paging: Paging,
+) -> Page<(Text, Proposal)> {
+  require not own.has_started
+  claim every item in result.items {
+    (old own.plan).rows.get((shelf.0, shelf.1, item.0)) == item.1
+  }
+
   own.page(paging.from, paging.limit, (key, draft) => listed(shelf, wanted, key, draft))
 }
 
@@ -57,10 +73,7 @@ fn listed(shelf: (Text, Text), wanted: Str, key: DraftKey, draft: Proposal) -> (
   if draft.search_text().contains(wanted) { (key.2, draft) } else { none }
 }
 
-inline fn Drafts.walk(
-  self,
-  shelf: (Text, Text),
-) -> store.Iter<DraftKey, Proposal, store.InMemory, store.ByIndex<(Text, Text, Text)>> {
+inline fn Drafts.walk(self, shelf: (Text, Text)) -> Walk {
   from self
 
   @rows.all_by(it => it.term).under(shelf)
