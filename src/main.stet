@@ -1,5 +1,6 @@
 // A glossary service for a book's translators. routes/ has the HTTP API, and state.stet has the
-// stored data and the rules on every change. NOTES.md lists what must always hold.
+// stored data and the rules on every change. privacy.stet is imported so that it's proved.
+// NOTES.md lists what must always hold.
 
 import cores
 import settings
