@@ -33,6 +33,9 @@ fn Cast.secretly(self, edit worlds: Worlds, act: fn() -> Reply) {
   worlds.also_get([2, 5].map(chapter => "{@team.path}/lookup?term=warden&chapter={chapter}"))
   searches = ["q=h%C3%BCter", "q=warden&limit=1", "term=warden", "term=mist", "status=submitted"]
   worlds.also_get(searches.map(query => "{@team.path}/renderings?{query}"))
+  worlds.also_get(
+    ["limit=1", "limit=2", "q=mist&limit=1"].map(query => "{@team.path}/drafts?{query}")
+  )
 }
 
 test "nobody else can tell that a translator has a draft, even one that revises a vetoed rendering" {
