@@ -2,10 +2,10 @@
 // their limits, with the longest words and notes, which is the slowest case for every route.
 import exec
 import json { Json }
-import settings
 import tasks
 import unix
 import web
+import ./built_server { Saved, sign_up, start }
 
 const glossary_limit = 50_000
 const term_limit = 5_000
@@ -13,26 +13,7 @@ const draft_limit = 10_000
 const workers = 25
 const last_chapter = 1_000_000
 
-data Joined is Json { token: Text }
-data Saved is Json { id: Text }
 data Matches is Json { total: Int }
-
-// Starts the server, and waits until it says that it's ready.
-fn start() -> exec.Child {
-  program = settings.program("PROGRAM") else panic("PROGRAM isn't set")
-  options = exec.Start { output: :pipe, error: :discard, overrides: exec.any_environment() }
-  :started(server) = exec.start(program, options) else panic("the server didn't start")
-  if Exec.stream(server, :output)?.next() is none { panic("the server didn't start") }
-  server
-}
-
-fn sign_up(name: Str) -> web.Client {
-  url = settings.url("URL") else panic("URL isn't set")
-  var client = web.Client { site: web.site(url) }
-  login = json.object().put("name", name).put("password", "a long password").finish()
-  client.auth = web.bearer_from_secret(client.post_json<Joined>("/join", login).token, url)
-  client
-}
 
 fn term_of(n: Int) -> Text { "É".repeat(198) + (n / term_limit).zero_pad(2) }
 
@@ -118,7 +99,7 @@ fn main() {
 
   // The veto is really on the disk.
   _ = exec.stop(server, :kill, 0s)
-  server = timed("restart", start)
+  server = timed("restart", () => start())
   if author.get_json<Saved>(look_up).id != widest { panic("the veto is lost") }
 
   // On Windows, :term is a kill.
