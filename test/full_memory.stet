@@ -1,4 +1,5 @@
-// Has a stranger fill the built server's memory, and checks that an author can still veto.
+// Has a stranger fill the built server's memory, and checks that whatever takes something away
+// still works, so that nobody is stuck with a rendering, a role or a token that they want ended.
 import exec
 import json
 import web
@@ -20,8 +21,14 @@ fn new_project(owner: web.Client, role: Str) -> Text {
   owner.post_json<Saved>("/projects", body.finish()).id
 }
 
-fn status_of(client: web.Client, method: Str, path: Url, body: Str) -> Int {
-  request = web.Request { method, body: :bytes("application/json", body) }
+fn status_of(
+  client: web.Client,
+  method: Str,
+  path: Url,
+  body: Str,
+  headers: [(Str, Str)] = [],
+) -> Int {
+  request = web.Request { method, headers, body: :bytes("application/json", body) }
   :response(response) = client.send(path, request) else panic("there was no reply")
   response.status
 }
@@ -39,18 +46,29 @@ fn fill(stranger: web.Client) {
   }
 }
 
+// It's sent with an idempotency key, since storing that takes room too.
+fn must_work(what: Literal, client: web.Client, method: Str, path: Url, body: Str = `{}`) {
+  status = status_of(client, method, path, body, [("idempotency-key", what)])
+  if status is not 200 | 204 { panic("a {what} got {status}") }
+}
+
 fn main() {
   server = start([exec.EnvVar { name: "STET_MEMORY", value: "96M" }])
   (editor, translator, author) = (sign_up("ed"), sign_up("tam"), sign_up("ada"))
   project = new_project(editor, "editor")
-  _ = editor.post_json<Saved>("/projects/{project}/members", `{"name":"tam","role":"translator"}`)
+  tam = editor.post_json<Saved>("/projects/{project}/members", `{"name":"tam","role":"translator"}`)
   _ = editor.post_json<Saved>("/projects/{project}/members", `{"name":"ada","role":"author"}`)
   id = translator.post_json<Saved>("/projects/{project}/drafts", proposal("warden", 0)).id
   _ = translator.post_json<Saved>("/projects/{project}/drafts/{id}/submit", `{}`)
   _ = editor.post_json<Saved>("/projects/{project}/renderings/{id}/approve", `{}`)
+  draft = translator.post_json<Saved>("/projects/{project}/drafts", proposal("mist", 0))
 
   fill(sign_up("mal"))
-  status = status_of(author, "POST", "/projects/{project}/renderings/{id}/veto", objection)
-  if status != 200 { panic("a veto got {status}") }
+  must_work("veto", author, "POST", "/projects/{project}/renderings/{id}/veto", objection)
+  demotion = `{"name":"ada","role":"translator"}`
+  must_work("demotion", editor, "POST", "/projects/{project}/members", demotion)
+  must_work("discard", translator, "DELETE", "/projects/{project}/drafts/{draft.id}")
+  must_work("removal", editor, "DELETE", "/projects/{project}/members/{tam.id}")
+  must_work("logout", editor, "POST", "/logout")
   _ = exec.stop(server, :term, 10s)
 }
