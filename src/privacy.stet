@@ -60,13 +60,15 @@ fn ProjectCall.answer(self, edit state: State, asker: Asker) -> Response {
 }
 
 fn RenderingCall.answer(self, edit state: State, asker: Asker) -> Response {
-  Asker { caller, tx, project } = asker
+  Asker { caller, project, .. } = asker
+  var tx = copy asker.tx
   match self {
     :look_up(asked) => ok(rendering_routes.answer_look_up(state, caller, project, asked))
     :search(asked, page) => ok(rendering_routes.answer_search(state, caller, project, asked, page))
     :show(id) => ok(rendering_routes.answer_show(state, caller, project, id))
     :approve(id) => rendering_routes.answer_approve(edit state, tx, project, id)
-    :veto(id, why) => rendering_routes.answer_veto(edit state, tx, project, id, why)
+    // allow(lost-edit): each run needs a Tx of its own, and neither is saved.
+    :veto(id, why) => rendering_routes.answer_veto(edit state, edit tx, project, id, why)
   }
 }
 

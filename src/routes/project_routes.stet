@@ -93,6 +93,9 @@ pub fn answer_set_role(edit state: State, edit tx: Tx, project: Str, new: NewRol
   old_role = state.projects.role_of(project, user.id)
   state.projects.seat(by, user.id, Seat { name: user.name, role: new.role })
 
+  // Even a full server has to let an owner take a role away.
+  if old_role is not none { tx.allow_when_full() }
+
   // A repeated write gets its first response, which may show what the new role mustn't see.
   if old_role is some(role) and role != new.role { tx.withhold_stored_responses(user.id) }
   http.json_of(200, MemberReply { id: user.id, name: user.name, role: new.role })

@@ -133,10 +133,17 @@ fn veto(
   id: Str,
   why: Objection,
 ) -> Response {
-  database.write(request, caller, (state, tx) => answer_veto(edit state, tx, project, id, why))
+  database.write(request, caller, (state, tx) => answer_veto(edit state, edit tx, project, id, why))
 }
 
-pub fn answer_veto(edit state: State, tx: Tx, project: Str, id: Str, why: Objection) -> Response {
+pub fn answer_veto(
+  edit state: State,
+  edit tx: Tx,
+  project: Str,
+  id: Str,
+  why: Objection,
+) -> Response {
   vetoed = state.glossary.veto(state.projects.writer(tx, project), id, why.reason, tx.now)
+  tx.allow_when_full()  // or anyone could hold off a veto by filling the server
   http.json_of(200, rendering_reply(id, vetoed))
 }
