@@ -46,6 +46,8 @@ test "only the owner gives out roles" {
     promotion = `{"name":"salt-translator","role":"editor"}`
     for member in [team.translator, team.author] {
       expect is_refusal(member.post("{team.path}/members", promotion), 403, "not_owner")
+      of_nobody = promotion.replace("salt-translator", "nobody")
+      expect is_refusal(member.post("{team.path}/members", of_nobody), 403, "not_owner")
     }
 
     expect is_refusal(team.set_role("nobody", "editor"), 422, "no_such_user")
