@@ -230,6 +230,25 @@ pub fn drafting_changes_only_drafts(
   proof_only(is_submitted or differ_only_in_drafts(old state, state))
 }
 
+// ## Only an owner gets as far as looking up a name
+
+pub fn giving_a_role_tells_only_the_owner_anything(
+  edit state: State,
+  asker: Asker,
+  call: ProjectCall,
+) -> ProofOnly<Bool> fails nothing {
+  proved require call is :set_role(_)
+  claim result
+
+  by_team = outcome_of(() => {
+    state.projects.require_owner(state.projects.reader(asker.caller, asker.project))
+    http.empty(204)
+  })
+
+  outcome = outcome_of(() => call.answer(edit state, asker))
+  proof_only(by_team is :replied(_) or identical(outcome, by_team))
+}
+
 // ## Outsiders
 
 // Whether the caller gets a plain 404, as if there were no such project, and changes nothing.

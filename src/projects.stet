@@ -172,7 +172,9 @@ pub fn Projects.unseat(edit self, by: Member, user_id: Str) {
   @seats.remove((by.project_id, user_id))
 }
 
-fn Projects.require_owner(self, member: Member) {
+pub fn Projects.require_owner(self, member: Member) {
+  claim succeeds == (@by_id.row(member.project_id)?.owner_id == member.user_id)
+
   if not @is_owner(member.project_id, member.user_id) {
     fail error.forbidden("Only the project's owner can do that.", code: "not_owner")
   }
