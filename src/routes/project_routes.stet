@@ -87,6 +87,7 @@ fn set_role(caller: SignedIn<Text>, request: Request, project: Str, new: NewRole
 
 pub fn answer_set_role(edit state: State, edit tx: Tx, project: Str, new: NewRole) -> Response {
   by = state.projects.writer(tx, project)
+  state.projects.require_owner(by)
   user = tx.members.by_name(new.name)
     else fail error.new(422, "Nobody has signed up with that name.", code: "no_such_user")
 
