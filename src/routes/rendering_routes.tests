@@ -93,6 +93,15 @@ test "every role can look a term up, however it's capitalized or spaced" {
   })
 }
 
+test "a term that's pasted with a soft hyphen in it is the same term" {
+  with_server(() => {
+    team = Team.new()
+    _ = team.approved("Warden", "Wächter", 1, 9)
+    expect team.applies("War\u{ad}den", 5) == "Wächter"
+    expect is_refusal(team.approve(team.submit("War\u{ad}den", "Hüter", 1, 9)), 409, "scope_tie")
+  })
+}
+
 test "each veto lets the next narrowest take over" {
   with_server(() => {
     team = Team.new()
