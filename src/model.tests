@@ -17,7 +17,7 @@ fn Person.account(self) -> Text { "salt-{@name}" }
 
 // Two terms and five chapters, so that scopes often overlap and tie. A list has them in this order.
 type Term = ash | eowyn
-type Spelling = plain | capitals | retyped
+type Spelling = plain | capitals | retyped | pasted
 type Start = Int where 1 <= it <= 3
 type Length = Int where 1 <= it <= 3
 
@@ -25,9 +25,11 @@ table spelled(term: Term, spelling: Spelling) -> Str {
   :ash   | :plain    => "grey ash"
   :ash   | :capitals => "Grey ASH"
   :ash   | :retyped  => " grey \u{a0}ash "
+  :ash   | :pasted   => "\u{feff}grey \u{200b} ash\u{200e}"
   :eowyn | :plain    => "éowyn"
   :eowyn | :capitals => "ÉOWYN"
   :eowyn | :retyped  => "e\u{301}owyn"
+  :eowyn | :pasted   => "éo\u{ad}wyn"
 }
 
 table Word | text: Str {
