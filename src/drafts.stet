@@ -89,7 +89,7 @@ pub fn a_walk_has_just_own_drafts(drafts: Drafts, shelf: (Text, Text)) -> ProofO
 
 pub fn Drafts.add(edit self, member: Member, id: Str, take draft: Proposal, quotas: Quotas) {
   // Only the member's own drafts on this project count against them.
-  spec own_count = (old self).rows.count_under((member.project_id, member.user_id))
+  spec own_count = (old self).count_of(member.project_id, member.user_id)
   claim succeeds == (member.role == :translator and own_count < quotas.drafts)
   claim if succeeds { @is_after_setting(old self, own_key(member, id), old draft) }
 
@@ -149,6 +149,10 @@ spec fn Drafts.is_after_setting(self, before: Drafts, key: DraftKey, draft: Prop
 
 pub spec fn Drafts.differ_only_at(self, others: Drafts, key: (Text, Text, Text)) -> Bool {
   @rows.differs_only_at(others.rows, key)
+}
+
+pub spec fn Drafts.count_of(self, project_id: Str, user_id: Str) -> Int {
+  @rows.count_in(:under((project_id, user_id)))
 }
 
 // ## Rules for every change

@@ -22,7 +22,10 @@ pub type Glossary {
   rows: store.Table<RowKey, Rendering, store.InMemory, RenderingIndexes> = store.Table(),
 }
 
-pub Glossary is store.Tables
+pub Glossary is store.Tables { rows as store.key_version(2, by: refile) }
+
+// In version 1, a term's key kept its marks of layout.
+fn refile(key: RowKey) -> RowKey? { (key.0, words.key(key.1), key.2) }
 
 pub fn Glossary.new() -> Glossary { Glossary {} }
 
@@ -130,6 +133,8 @@ fn Glossary.walk(self, member: Member, term: Phrase?) -> store.Iter<RowKey, Rend
 // when it's drafted is still right when it's submitted. The link goes just one way, since a mark on
 // the vetoed rendering would tell the author about the draft.
 pub fn Glossary.check_revision(self, member: Member, proposal: Proposal) {
+  claim succeeds == @may_revise(member.project_id, words.key(proposal.term), proposal.revises)
+
   id = proposal.revises else return
   if @rows.get((member.project_id, words.key(proposal.term), id))?.status() != :vetoed {
     fail error.new(
@@ -138,6 +143,11 @@ pub fn Glossary.check_revision(self, member: Member, proposal: Proposal) {
       code: "not_revisable",
     )
   }
+}
+
+pub spec fn Glossary.may_revise(self, project_id: Str, term_key: Str, revises: Text?) -> Bool {
+  id = revises else return true
+  @rows.row((project_id, term_key, id)) is some(revised) and revised.vetoed is not none
 }
 
 // The rendering that applies to a term in a chapter, with its id.

@@ -127,3 +127,7 @@ test "a term has at most 5,000 renderings, which leaves room for other terms" {
     Quotas {},
   )
 }
+
+test "a rendering that was filed with a mark in its term is moved to where lookups search" {
+  expect refile(("book", each("war\u{ad}den", "warden"), "1")) == key_of("1")
+}

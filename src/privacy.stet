@@ -174,13 +174,25 @@ pub fn saving_ignores_other_peoples_drafts(
   edit other: State,
   key: (Text, Text, Text),
   asker: Asker,
-  call: DraftCall,
+  id: Str,
+  draft: Proposal,
+  quotas: Quotas,
 ) -> ProofOnly<Bool> fails nothing {
   proved require differ_only_in_draft_at(one, other, key)
-  proved require call is :create(_, _, _) and key.1 != asker.caller.id
+  proved require key.1 != asker.caller.id
   claim result
 
-  cannot_tell_apart(edit one, edit other, state => call.answer(edit state, asker))
+  prove one.drafts.count_of(asker.project, asker.tx.user_id)
+    == other.drafts.count_of(asker.project, asker.tx.user_id)
+
+  Asker { tx, project, .. } = asker
+  here = outcome_of(() => draft_routes.answer_create(edit one, tx, project, id, draft, quotas))
+  there = outcome_of(() => draft_routes.answer_create(edit other, tx, project, id, draft, quotas))
+  prove differ_only_in_drafts(one, other)
+  prove (here is :replied(_)) == (there is :replied(_))
+  prove if here is :replied(_) { identical(here, there) }
+  prove if here is :refused(_) { identical(here, there) }
+  proof_only(identical(here, there) and differ_only_in_drafts(one, other))
 }
 
 pub fn opening_or_editing_ignores_every_other_draft(

@@ -1,5 +1,6 @@
 // A rendering that has been submitted, and what has become of it.
 import json { Json }
+import server/store
 import ./proposal { Proposal }
 import ./words { Note }
 
@@ -16,6 +17,32 @@ pub data Rendering {
   approved: Stamp? = none,
   vetoed: Veto? = none,
 }
+
+pub Rendering is store.Row {
+  version = 2
+
+  fn upgrade(take old: RenderingV1) -> Rendering {
+    _ = old.search_text  // It's worked out again.
+    Rendering {
+      proposal: old.proposal,
+      search_text: old.proposal.search_text(),
+      submitted: old.submitted,
+      approved: old.approved,
+      vetoed: old.vetoed,
+    }
+  }
+}
+
+// Its search text kept marks of layout.
+data RenderingV1 {
+  proposal: Proposal,
+  search_text: Text,
+  submitted: Stamp,
+  approved: Stamp? = none,
+  vetoed: Veto? = none,
+}
+
+pub RenderingV1 is store.Row
 
 pub type Status = submitted | approved | vetoed
 

@@ -19,9 +19,29 @@ fn is_phrase(text: Str) -> Bool {
 expect is_phrase(each("a", "Grey Warden", "灰の番人", "é".repeat(200)))
 expect not is_phrase(each("", " ", "\u{3000}", "a\nb", "é".repeat(201)))
 
-// Two terms are the same if their keys are. Case, spacing and the way that an accent was typed make
-// no difference.
-pub fn key(phrase: Str) -> Text { unicode.name_key(unicode.words(phrase).join(" ")) }
+// Two terms are the same if their keys are. Case, spacing, marks of layout and the way that an
+// accent was typed make no difference.
+pub fn key(phrase: Str) -> Text {
+  unicode.name_key(unicode.words(without_layout_marks(phrase)).join(" "))
+}
+
+fn without_layout_marks(phrase: Str) -> Text {
+  var visible = ""
+  for c in phrase.chars {
+    if not is_layout_mark(c) { visible.push_char(c) }
+  }
+
+  visible
+}
+
+// These come along unseen when a word is copied from a book. Joiners and variation selectors are
+// invisible too, but can tell two words apart.
+fn is_layout_mark(c: Char) -> Bool {
+  guides_line_breaks = c is '\u{ad}' | '\u{200b}' | '\u{2060}' | '\u{feff}'
+  marks_direction = c is '\u{61c}' | '\u{200e}' | '\u{200f}'
+  nests_direction = c is '\u{202a}'..='\u{202e}' | '\u{2066}'..='\u{2069}'
+  guides_line_breaks or marks_direction or nests_direction
+}
 
 expect key(each("Grey Warden", " grey  WARDEN ", "grey\u{a0}warden")) == "grey warden"
 expect key("E\u{301}owyn") == key("éowyn") and key("Eowyn") != key("Éowyn")

@@ -14,3 +14,8 @@ test "an invisible character that changes how a word is written still counts" {
   expect key("نامه\u{200c}ای") != key("نامهای")  // "a letter" and "names of", in Persian
   expect key("葛\u{e0100}城") != key("葛城")
 }
+
+test "a key that was saved with its marks gives the term's key" (term: Phrase) {
+  marked = "\u{feff} {term}\u{ad}{term}"
+  expect key(unicode.name_key(marked)) == key(marked)
+}

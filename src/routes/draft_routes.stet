@@ -48,6 +48,11 @@ pub fn answer_create(
   draft: Proposal,
   quotas: Quotas,
 ) -> Response {
+  claim succeeds
+    == ((old state).projects.role_of(project, tx.user_id) == :translator
+      and (old state).drafts.count_of(project, tx.user_id) < quotas.drafts
+      and (old state).glossary.may_revise(project, words.key(draft.term), draft.revises))
+
   member = state.projects.writer(tx, project)
   state.drafts.add(member, id, draft, quotas)
   state.glossary.check_revision(member, draft)
