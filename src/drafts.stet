@@ -151,6 +151,8 @@ pub spec fn Drafts.differ_only_at(self, others: Drafts, key: (Text, Text, Text))
   @rows.differs_only_at(others.rows, key)
 }
 
+pub spec fn Drafts.row(self, key: (Text, Text, Text)) -> Proposal? { @rows.row(key) }
+
 pub spec fn Drafts.count_of(self, project_id: Str, user_id: Str) -> Int {
   @rows.count_in(:under((project_id, user_id)))
 }

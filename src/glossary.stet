@@ -52,6 +52,8 @@ spec fn Glossary.has(self, project_id: Str, id: Str) -> Bool {
   any term: Text { @rows.row((project_id, term, id)) is not none }
 }
 
+pub spec fn Glossary.row(self, key: RowKey) -> Rendering? { @rows.row(key) }
+
 // A rendering has to match every part that's given. `wanted` is a `words.key`.
 pub data Filter { term: Phrase?, status: Status?, wanted: Text }
 
@@ -101,14 +103,18 @@ pub fn Glossary.count(self, member: Member, filter: Filter) -> Int {
 }
 
 // This doesn't call `admits` or `walk`, so as not to share their mistakes.
-spec fn is_match(project_id: Str, filter: Filter, key: RowKey, rendering: Rendering) -> Bool {
+pub spec fn is_match(project_id: Str, filter: Filter, key: RowKey, rendering: Rendering) -> Bool {
   key.0 == project_id
     and (if filter.term is some(term) { key.1 == words.key(term) })
     and (if filter.status is some(status) { rendering.status() == status })
     and rendering.search_text.contains(filter.wanted)
 }
 
-spec fn Glossary.matches_of(self, project_id: Str, filter: Filter) -> SpecMap<RowKey, Rendering> {
+pub spec fn Glossary.matches_of(
+  self,
+  project_id: Str,
+  filter: Filter,
+) -> SpecMap<RowKey, Rendering> {
   @rows.contents().filter((key, rendering) => is_match(project_id, filter, key, rendering))
 }
 
@@ -202,13 +208,13 @@ spec fn is_of_term(rendering: Rendering, term: Str) -> Bool {
 }
 
 // These two use the stored fields, and not the code's helpers, so as not to share their mistakes.
-spec fn is_in_force(rendering: Rendering, chapter: Int) -> Bool {
+pub spec fn is_in_force(rendering: Rendering, chapter: Int) -> Bool {
   rendering.approved is not none
     and rendering.vetoed is none
     and rendering.proposal.scope.first <= chapter <= rendering.proposal.scope.last
 }
 
-spec fn span(rendering: Rendering) -> Int {
+pub spec fn span(rendering: Rendering) -> Int {
   rendering.proposal.scope.last - rendering.proposal.scope.first
 }
 
@@ -348,7 +354,7 @@ fn Glossary.rival_scope(self, key: RowKey, scope: Scope) -> Scope? {
   none
 }
 
-spec fn Glossary.has_rival(self, key: RowKey, scope: Scope) -> Bool {
+pub spec fn Glossary.has_rival(self, key: RowKey, scope: Scope) -> Bool {
   any other_id: Text {
     other_id != key.2
       and @rows.row((key.0, key.1, other_id)) is some(other)

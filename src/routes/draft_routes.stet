@@ -132,6 +132,12 @@ fn submit(caller: SignedIn<Text>, request: Request, project: Str, id: Str) -> Re
 
 // The draft becomes a rendering with the same id, which the whole project can see.
 pub fn answer_submit(edit state: State, tx: Tx, project: Str, id: Str, quotas: Quotas) -> Response {
+  claim if succeeds {
+    (old state).drafts.row((project, tx.user_id, id)) is some(own)
+      and state.glossary.row((project, words.key(own.term), id))?.proposal == own
+      and state.drafts.row((project, tx.user_id, id)) is none
+  }
+
   member = state.projects.writer(tx, project)
   draft = state.drafts.remove(member, id)
   Created(rendering_reply(id, state.glossary.submit(member, id, draft, tx.now, quotas))).respond()

@@ -86,6 +86,11 @@ fn set_role(caller: SignedIn<Text>, request: Request, project: Str, new: NewRole
 }
 
 pub fn answer_set_role(edit state: State, edit tx: Tx, project: Str, new: NewRole) -> Response {
+  claim if succeeds {
+    (old tx).members.by_name(new.name) is some(named)
+      and state.projects.role_of(project, named.id) == new.role
+  }
+
   by = state.projects.writer(tx, project)
   state.projects.require_owner(by)
   user = tx.members.by_name(new.name)
@@ -109,6 +114,8 @@ fn remove_member(caller: SignedIn<Text>, request: Request, project: Str, id: Str
 }
 
 pub fn answer_remove_member(edit state: State, edit tx: Tx, project: Str, id: Str) -> Response {
+  claim if succeeds { state.projects.role_of(project, id) is none }
+
   state.projects.unseat(state.projects.writer(tx, project), id)
   tx.withhold_stored_responses(id)
   http.empty(204)

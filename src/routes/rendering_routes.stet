@@ -4,7 +4,7 @@ import json { Json }
 import server/http { Request, Response, SignedIn }
 import server/saved_state { Tx }
 import server/verbs { Verbs }
-import ../glossary { Filter }
+import ../glossary { Filter, is_in_force, is_match, span }
 import ../paging { Paging }
 import ../rendering { Rendering, Stamp, Status, Veto }
 import ../scope { Chapter, Scope }
@@ -34,7 +34,17 @@ pub data RenderingReply {
 
 pub RenderingReply is Json { writes_null = true }
 
+// Whether a reply has this rendering's words, chapters and status.
+spec fn RenderingReply.shows(self, rendering: Rendering) -> Bool {
+  @term == rendering.proposal.term
+    and @text == rendering.proposal.text
+    and @scope == rendering.proposal.scope
+    and @status == rendering.status()
+}
+
 pub fn rendering_reply(id: Str, rendering: Rendering) -> RenderingReply {
+  claim result.id == id and result.shows(rendering)
+
   Rendering { proposal, submitted, approved, vetoed, .. } = rendering
   RenderingReply {
     id,
@@ -67,6 +77,23 @@ pub fn answer_look_up(
   project: Str,
   asked: Question,
 ) -> RenderingReply {
+  // The reply is an approved rendering of the term and the chapter that were asked about.
+  claim if succeeds {
+    state.glossary.row((project, words.key(asked.term), result.id)) is some(answer)
+      and is_in_force(answer, asked.chapter)
+      and result.shows(answer)
+  }
+
+  // If any could apply, everyone on the team gets a reply, and none is narrower than that.
+  claim every other_id: Text {
+    if state.glossary.row((project, words.key(asked.term), other_id)) is some(other) {
+      if is_in_force(other, asked.chapter)
+          and state.projects.role_of(project, caller.id) is not none {
+        succeeds and result.scope.last - result.scope.first <= span(other)
+      }
+    }
+  }
+
   member = state.projects.reader(caller, project)
   (id, rendering) = state.glossary.look_up(member, asked.term, asked.chapter)
     else fail error.new(404, "No approved rendering covers that chapter.", code: "no_rendering")
@@ -97,6 +124,23 @@ pub fn answer_search(
   asked: Search,
   paging: Paging,
 ) -> RenderingPage {
+  spec sought = Filter { term: asked.term, status: asked.status, wanted: words.key(asked.q) }
+  claim succeeds == (state.projects.role_of(project, caller.id) is not none)
+  claim if succeeds {
+    result.total == state.glossary.matches_of(project, sought).size()
+  }
+
+  claim if succeeds {
+    every reply in result.renderings {
+      any term: Text {
+        key = (project, term, reply.id)
+        state.glossary.row(key) is some(found)
+          and is_match(project, sought, key, found)
+          and reply.shows(found)
+      }
+    }
+  }
+
   member = state.projects.reader(caller, project)
   filter = Filter { term: asked.term, status: asked.status, wanted: words.key(asked.q) }
   page = state.glossary.search(member, filter, paging)
@@ -120,6 +164,16 @@ fn approve(caller: SignedIn<Text>, request: Request, project: Str, id: Str) -> R
 }
 
 pub fn answer_approve(edit state: State, tx: Tx, project: Str, id: Str) -> Response {
+  claim every term: Text {
+    key = (project, term, id)
+    if (old state).glossary.row(key) is some(wanted) {
+      is_allowed = (old state).projects.role_of(project, tx.user_id) == :editor
+        and wanted.status() == :submitted
+        and not (old state).glossary.has_rival(key, wanted.proposal.scope)
+      succeeds == is_allowed and (fails or state.glossary.row(key)?.status() == :approved)
+    }
+  }
+
   approved = state.glossary.approve(state.projects.writer(tx, project), id, tx.now)
   http.json_of(200, rendering_reply(id, approved))
 }
@@ -143,6 +197,15 @@ pub fn answer_veto(
   id: Str,
   why: Objection,
 ) -> Response {
+  claim every term: Text {
+    key = (project, term, id)
+    if (old state).glossary.row(key) is some(unwanted) {
+      is_allowed =
+        (old state).projects.role_of(project, tx.user_id) == :author and unwanted.vetoed is none
+      succeeds == is_allowed and (fails or state.glossary.row(key)?.status() == :vetoed)
+    }
+  }
+
   vetoed = state.glossary.veto(state.projects.writer(tx, project), id, why.reason, tx.now)
   tx.allow_when_full()  // or anyone could hold off a veto by filling the server
   http.json_of(200, rendering_reply(id, vetoed))
