@@ -1,5 +1,7 @@
 import json
+import tasks
 import server/scenarios { Reply, anonymous }
+import ../main
 import ../scenes { Team, is_refusal, with_server }
 
 with scenarios
@@ -45,5 +47,30 @@ test "whoever is let in can be put on a team, by the name that they gave" {
         }
       }
     }
+  })
+}
+
+// What README.md says to set behind a proxy.
+const proxy_settings = ["HOSTS=127.0.0.1"]
+
+// The status of a login as ada, when a proxy says that it came from `address`.
+fn log_in_from(address: Str, password: Str) -> Int {
+  body = json.object().put("name", "ada").put("password", password).finish()
+  anonymous().with_header("x-forwarded-for", address).post("/login", body).status()
+}
+
+test "behind a proxy, someone who guesses at a password doesn't lock its owner out" {
+  scenarios.run(main.main, settings: proxy_settings, () => {
+    _ = send_name("/join", "ada")
+    (guesses, own) = tasks.all(
+      () => tasks.map_index(40, _ => log_in_from("203.0.113.9", "a wrong guess")),
+      () => {
+        scenarios.wait(1s)
+        log_in_from("198.51.100.7", "a long password")
+      },
+    )
+
+    expect guesses.has(429)
+    expect own == 200
   })
 }
