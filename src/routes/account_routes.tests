@@ -51,7 +51,7 @@ test "whoever is let in can be put on a team, by the name that they gave" {
 }
 
 // What README.md says to set behind a proxy.
-const proxy_settings = ["HOSTS=127.0.0.1"]
+const proxy_settings = ["HOSTS=127.0.0.1", "STET_BEHIND_PROXY=https"]
 
 // The status of a login as ada, when a proxy says that it came from `address`.
 fn log_in_from(address: Str, password: Str) -> Int {
