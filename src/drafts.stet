@@ -143,7 +143,12 @@ spec fn Drafts.has_own(self, member: Member, id: Str) -> Bool {
 }
 
 // Whether these are the drafts `before`, but with that one saved, or removed if it's none.
-spec fn Drafts.is_after_setting(self, before: Drafts, key: DraftKey, draft: Proposal?) -> Bool {
+pub spec fn Drafts.is_after_setting(
+  self,
+  before: Drafts,
+  key: (Text, Text, Text),
+  draft: Proposal?,
+) -> Bool {
   @rows.row(key) == draft and @differ_only_at(before, key)
 }
 

@@ -54,6 +54,10 @@ spec fn Glossary.has(self, project_id: Str, id: Str) -> Bool {
 
 pub spec fn Glossary.row(self, key: RowKey) -> Rendering? { @rows.row(key) }
 
+pub spec fn Glossary.differs_only_at(self, other: Glossary, key: RowKey) -> Bool {
+  @rows.differs_only_at(other.rows, key)
+}
+
 // A rendering has to match every part that's given. `wanted` is a `words.key`.
 pub data Filter { term: Phrase?, status: Status?, wanted: Text }
 

@@ -28,6 +28,12 @@ pub fn add_routes(edit router: http.Router<Text>) {
 pub data DraftReply { id: Text, term: Text, text: Text, scope: Scope, note: Text, revises: Text? }
 pub DraftReply is Json { writes_null = true }
 
+// Whether that person has that draft, and is still a translator on its project.
+spec fn can_reach(state: State, project: Str, user_id: Str, id: Str) -> Bool {
+  state.projects.role_of(project, user_id) == :translator
+    and state.drafts.row((project, user_id, id)) is not none
+}
+
 fn draft_reply(id: Str, draft: Proposal) -> DraftReply {
   Proposal { term, text, scope, note, revises } = draft
   DraftReply { id, term, text, scope, note, revises }
@@ -52,6 +58,9 @@ pub fn answer_create(
     == ((old state).projects.role_of(project, tx.user_id) == :translator
       and (old state).drafts.count_of(project, tx.user_id) < quotas.drafts
       and (old state).glossary.may_revise(project, words.key(draft.term), draft.revises))
+  claim if succeeds {
+    state.drafts.is_after_setting((old state).drafts, (project, tx.user_id, id), draft)
+  }
 
   member = state.projects.writer(tx, project)
   state.drafts.add(member, id, draft, quotas)
@@ -90,6 +99,14 @@ fn show(caller: SignedIn<Text>, request: Request, project: Str, id: Str) -> Draf
 }
 
 pub fn answer_show(state: State, caller: SignedIn<Text>, project: Str, id: Str) -> DraftReply {
+  claim succeeds == can_reach(state, project, caller.id, id)
+  claim if succeeds {
+    state.drafts.row((project, caller.id, id)) is some(own)
+      and result.term == own.term
+      and result.text == own.text
+      and result.scope == own.scope
+  }
+
   draft_reply(id, state.drafts.get(state.projects.reader(caller, project), id))
 }
 
@@ -110,6 +127,13 @@ pub fn answer_rewrite(
   id: Str,
   draft: Proposal,
 ) -> Response {
+  claim succeeds
+    == (can_reach(old state, project, tx.user_id, id)
+      and (old state).glossary.may_revise(project, words.key(draft.term), draft.revises))
+  claim if succeeds {
+    state.drafts.is_after_setting((old state).drafts, (project, tx.user_id, id), draft)
+  }
+
   member = state.projects.writer(tx, project)
   state.drafts.replace(member, id, draft)
   state.glossary.check_revision(member, draft)
@@ -121,6 +145,11 @@ fn discard(caller: SignedIn<Text>, request: Request, project: Str, id: Str) -> R
 }
 
 pub fn answer_discard(edit state: State, tx: Tx, project: Str, id: Str) -> Response {
+  claim succeeds == can_reach(old state, project, tx.user_id, id)
+  claim if succeeds {
+    state.drafts.is_after_setting((old state).drafts, (project, tx.user_id, id), none)
+  }
+
   _ = state.drafts.remove(state.projects.writer(tx, project), id)
   http.empty(204)
 }

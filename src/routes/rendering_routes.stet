@@ -34,12 +34,15 @@ pub data RenderingReply {
 
 pub RenderingReply is Json { writes_null = true }
 
-// Whether a reply has this rendering's words, chapters and status.
+// Whether a reply has this rendering's words, chapters, status and history.
 spec fn RenderingReply.shows(self, rendering: Rendering) -> Bool {
   @term == rendering.proposal.term
     and @text == rendering.proposal.text
     and @scope == rendering.proposal.scope
     and @status == rendering.status()
+    and @submitted == rendering.submitted
+    and @approved == rendering.approved
+    and @vetoed == rendering.vetoed
 }
 
 pub fn rendering_reply(id: Str, rendering: Rendering) -> RenderingReply {
@@ -170,7 +173,11 @@ pub fn answer_approve(edit state: State, tx: Tx, project: Str, id: Str) -> Respo
       is_allowed = (old state).projects.role_of(project, tx.user_id) == :editor
         and wanted.status() == :submitted
         and not (old state).glossary.has_rival(key, wanted.proposal.scope)
-      succeeds == is_allowed and (fails or state.glossary.row(key)?.status() == :approved)
+      succeeds == is_allowed
+        and (if succeeds {
+          state.glossary.row(key)?.status() == :approved
+            and state.glossary.differs_only_at((old state).glossary, key)
+        })
     }
   }
 
@@ -202,7 +209,11 @@ pub fn answer_veto(
     if (old state).glossary.row(key) is some(unwanted) {
       is_allowed =
         (old state).projects.role_of(project, tx.user_id) == :author and unwanted.vetoed is none
-      succeeds == is_allowed and (fails or state.glossary.row(key)?.status() == :vetoed)
+      succeeds == is_allowed
+        and (if succeeds {
+          state.glossary.row(key)?.vetoed?.reason == why.reason
+            and state.glossary.differs_only_at((old state).glossary, key)
+        })
     }
   }
 
