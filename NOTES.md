@@ -2,6 +2,7 @@
 
 ## Open questions about the spec
 - **Who may sign up?** Here anyone who can reach the server, and the quotas are for each project. So one stranger can fill its memory, which took 5 seconds at 256 MB. Nobody can then save a draft, and no route removes the stranger's data. Short vetoes and changes of role go on working from a reserve, but a dozen accounts can use that up too. Sign-up by invitation would stop this, and a quota for each account wouldn't. Until then, keep the server where only people you trust can reach it.
+- **How does someone get back into their account?** Here they can't. A password can't be changed or reset, and a logout ends only its own token, so a leaked password is good for ever. The owner can replace such a person on the team, though their drafts stay behind. If it's the owner's account, nobody can. The alternative is a route to change a password, and a reset by mail or by the operator.
 - **Should people be asked before they're put on a team?** Here they aren't. So a stranger can crowd your list of projects, and add you again when you leave. Names aren't verified either, and "tam" can be imitated with a Cyrillic "а". Invitation codes would settle both.
 - **May the owner overrule the author?** Here the owner can change anyone's role, including their own. So they can remove the author, or submit, approve and veto by themselves, each under their own name. The alternative is to fix a person's role once it's given.
 - **Does "a different approved rendering" mean another entry, or other words?** Here it's another entry. Two entries with the same words are still refused if their scopes overlap and are equally long, so that a lookup always names one entry, and there's one entry to veto.
@@ -21,6 +22,7 @@
 ## Other rules
 - A scope includes both of its ends. Chapters are whole numbers from 0, for a prologue, to 1,000,000.
 - A title, a language, a term or a rendering is one line of up to 200 characters. A note or a veto's reason has up to 2,000. One line means no control characters and not just spaces, so invisible characters and U+2028 are let through.
+- A password has at least 8 characters. A token lasts 30 days, and a person's 21st ends the one that they used least recently.
 - A draft is hidden from editors and other translators too.
 - Someone who stops being a translator on a project can't reach their drafts there, and gets them back if they become one again. What they submitted, approved or vetoed stands.
 - A project can have several people in each role, including co-authors, and any one of them can act alone.

@@ -24,7 +24,8 @@ pub type Glossary {
 
 pub Glossary is store.Tables { rows as store.key_version(2, by: refile) }
 
-// In version 1, a term's key kept its marks of layout.
+// In version 1, a term's key kept its marks of layout. This gives the term's new key, unless a mark
+// stood between a Greek iota subscript and an accent: the old key can't tell that from a full iota.
 fn refile(key: RowKey) -> RowKey? { (key.0, words.key(key.1), key.2) }
 
 pub fn Glossary.new() -> Glossary { Glossary {} }
