@@ -10,6 +10,8 @@ limits src/main.stet
   nobody may use saved_state.Tx.skip_proof
   // Teams and renderings keep copies of people's names, so a name can't change or be freed.
   nobody may use members.set_name, members.change_name, members.remove_account, members.delete_account
+  // The join code's text stays in the module that compares it.
+  only src/joining may use settings.Secret.expose
   // No other route can look at drafts, so none can count them, search them or mention them.
   only src/state, src/routes/draft_routes may use src/drafts.stet except src/drafts.DraftIndexes.add_keys
   only src/main, src/privacy may use src/routes/draft_routes.stet

@@ -10,6 +10,7 @@ import server/config
 import server/http
 import server/members
 import server/saved_state
+import ./joining { JoinPolicy }
 import ./privacy
 import ./quotas { Quotas }
 import ./routes/account_routes
@@ -42,7 +43,10 @@ pub fn serve(quotas: Quotas) {
 
   // Check the settings first, since opening the data may upgrade it, and that can't be undone.
   http_config.validate(host)
-  with saved_state.Store = database.open(), settings.Given = settings.give(quotas) {
+  join_policy = JoinPolicy.from_settings()
+  with saved_state.Store = database.open(),
+      settings.Given = settings.give(quotas),
+      settings.Given = settings.give(join_policy) {
     // Up to four cores serve requests. They share what's provided above, and each has its own
     // copy of anything that's created inside this call.
     cores.each(config.core_count(port), _ => {

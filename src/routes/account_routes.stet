@@ -1,8 +1,11 @@
 // Signing up, logging in and logging out.
 import error
+import settings { Given }
+import server/account
 import server/http { Anyone, NoLimit, Request, Response, SignedIn }
 import server/members
 import server/verbs { Verbs }
+import ../joining { JoinPolicy }
 import ../state { database }
 
 pub fn add_routes(edit router: http.Router<Text>) {
@@ -17,6 +20,15 @@ pub fn add_routes(edit router: http.Router<Text>) {
 
 // server/members limits the rate of these two itself.
 fn join(_: Anyone<NoLimit>, request: Request) -> Response {
+  claim before members.sign_up_and_log_in(_, _, _, _) { JoinPolicy.admits returned true }
+
+  // The code is checked first, so that nobody without it learns which names are taken. One that
+  // can't be read as text counts as missing.
+  sent = account.text_if_sent(request, "code") catch _ { none }
+  if not Given<JoinPolicy>.get().admits(sent) {
+    fail error.forbidden("The join code is missing or wrong.", code: "bad_code")
+  }
+
   members.sign_up_and_log_in(request, members.login_in(request, "name"), database, (_, member) => {
     // Nobody could add them to a team, since this server sends no mail to confirm an address.
     if member.unconfirmed {

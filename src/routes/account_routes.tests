@@ -1,8 +1,8 @@
 import json
 import tasks
-import server/scenarios { Reply, anonymous }
+import server/scenarios { Reply, anonymous, checkpoint, start }
 import ../main
-import ../scenes { Team, is_refusal, with_server }
+import ../scenes { Team, is_refusal, sign_up, with_server }
 
 with scenarios
 
@@ -72,5 +72,90 @@ test "behind a proxy, someone who guesses at a password doesn't lock its owner o
 
     expect guesses.has(429)
     expect own == 200
+  })
+}
+
+// ## The join code
+
+const join_code = "salt-road-2027"
+
+fn join_with(name: Str, code: Str) -> Reply {
+  body = json.object().put("name", name).put("password", "a long password").put("code", code)
+  anonymous().post("/join", body.finish())
+}
+
+test "a join code keeps out those who lack it, and leaves accounts as they were" {
+  with_server(() => {
+    ed = sign_up("ed")
+    start(["JOIN_CODE={join_code}"])
+    for client in [ed, scenes.log_in("ed")] { expect client.get("/projects").status() == 200 }
+
+    refusal = send_name("/join", "mia")
+    expect is_refusal(refusal, 403, "bad_code")
+    for code in ["SALT-ROAD-2027", "", "salt-road-202", "{join_code} ", "{join_code}\u{0}"] {
+      for name in ["mia", "ed", "mia@example.com"] {
+        reply = join_with(name, code)
+        expect reply.status() == 403 and reply.body == refusal.body
+      }
+    }
+
+    expect send_name("/login", "mia").status() == 401
+    expect is_refusal(join_with("ed", join_code), 409, "taken")
+    mia = anonymous().with_login(join_with("mia", join_code))
+
+    start(["JOIN_CODE=another-road-2028"])
+    expect mia.get("/projects").status() == 200
+    expect is_refusal(join_with("zoe", join_code), 403, "bad_code")
+  })
+}
+
+test "a code that isn't the right text is ignored if none is set, and refused if one is" {
+  with_server(() => {
+    for i, code in [`"anything"`, "null", "true", "123456789012", `["123456789012"]`] {
+      body = `{"name":"NAME","password":"a long password","code":CODE}`.replace("CODE", code)
+      expect anonymous().post("/join", body.replace("NAME", "early{i}")).status() == 200
+    }
+
+    start(["JOIN_CODE=123456789012"])
+    for code in ["null", "true", "123456789012", `["123456789012"]`] {
+      body = `{"name":"late","password":"a long password","code":CODE}`.replace("CODE", code)
+      expect is_refusal(anonymous().post("/join", body), 403, "bad_code")
+    }
+  })
+}
+
+test "the server doesn't start with a join code of under 12 characters" {
+  scenarios.run(main.main, autostart: false, () => {
+    for code in ["", "salt", "salt-road-2", "é".repeat(11)] {
+      ended = scenarios.run_command("JOIN_CODE={code}")
+      expect ended.exit_code == 2
+      expect ended.stderr.contains("JOIN_CODE: must have at least 12 characters")
+      expect code.is_empty() or not (ended.stdout + ended.stderr).contains(code)
+    }
+
+    start(["JOIN_CODE={"é".repeat(12)}"])
+    expect join_with("mia", "é".repeat(12)).status() == 200
+  })
+}
+
+test "the join code is in no reply, log or file" {
+  with_server(() => {
+    since = checkpoint()
+    start(["JOIN_CODE={join_code}"])
+    replies = [
+      join_with("mia-meyer", join_code),
+      join_with("mia-meyer", join_code),
+      join_with("mia@example.com", join_code),
+      join_with("zoe", "{join_code}!"),
+      anonymous().post("/join", json.object().put("code", join_code).finish()),
+    ]
+
+    expect replies.map(reply => reply.status()) == [200, 409, 400, 403, 400]
+    expect not replies.any(reply => reply.contains(join_code))
+
+    scenarios.wait(10s)
+    expect since.was_logged("/join") and since.places_reached(join_code).is_empty()
+    expect scenarios.count_writes_containing("mia-meyer") > 0
+    expect scenarios.count_writes_containing(join_code) == 0
   })
 }
