@@ -1,8 +1,9 @@
 // Tests of the whole server, which find each route by themselves.
+import json
 import tasks
 import server/access_test { Customer }
 import server/request_search
-import server/scenarios
+import server/scenarios { as_user }
 import ./scenes { proposal, Team, sign_up, with_server }
 
 with scenarios
@@ -10,7 +11,10 @@ with scenarios
 // One project, with someone in each role, and an editor who is about to be removed.
 fn set_up_customer(name: Str) -> Customer {
   team = Team.new(name)
-  spare = sign_up("{name}-spare")
+  change =
+    json.object().put("old_password", "{name}-spare password").put("new_password", "{name} secret")
+  spare =
+    as_user("{name}-spare").with_login(sign_up("{name}-spare").post("/password", change.finish()))
   spare_id = team.set_role("{name}-spare", "editor").text_at("id")
   vetoed = team.veto(team.submit("{name} warden", "{name} Wärter", 1, 9)).text_at("id")
   revision = proposal("{name} warden", "{name} Wächter", 1, 9, revises: vetoed)

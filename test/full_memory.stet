@@ -1,5 +1,6 @@
 // Has a stranger fill the built server's memory, and checks that whatever takes something away
-// still works, so that nobody is stuck with a rendering, a role or a token that they want ended.
+// still works, so that nobody is stuck with a rendering, a role, a password or a token that they
+// want ended.
 import exec
 import json
 import web
@@ -53,7 +54,8 @@ fn must_work(what: Literal, client: web.Client, method: Str, path: Url, body: St
 }
 
 fn main() {
-  server = start([exec.EnvVar { name: "STET_MEMORY", value: "96M" }])
+  // Under 112 MB, the library keeps no memory aside for checking a password.
+  server = start([exec.EnvVar { name: "STET_MEMORY", value: "128M" }])
   (editor, translator, author) = (sign_up("ed"), sign_up("tam"), sign_up("ada"))
   project = new_project(editor, "editor")
   tam = editor.post_json<Saved>("/projects/{project}/members", `{"name":"tam","role":"translator"}`)
@@ -69,6 +71,8 @@ fn main() {
   must_work("demotion", editor, "POST", "/projects/{project}/members", demotion)
   must_work("discard", translator, "DELETE", "/projects/{project}/drafts/{draft.id}")
   must_work("removal", editor, "DELETE", "/projects/{project}/members/{tam.id}")
+  change = `{"old_password":"a long password","new_password":"a new password"}`
+  must_work("password-change", author, "POST", "/password", change)
   must_work("logout", editor, "POST", "/logout")
   _ = exec.stop(server, :term, 10s)
 }

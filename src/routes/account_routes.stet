@@ -1,7 +1,8 @@
-// Signing up, logging in and logging out.
+// Signing up, logging in and out, and changing a password.
 import error
+import json { Json }
 import settings { Given }
-import server/account
+import server/account { Password }
 import server/http { Anyone, NoLimit, Request, Response, SignedIn }
 import server/members
 import server/verbs { Verbs }
@@ -15,6 +16,7 @@ pub fn add_routes(edit router: http.Router<Text>) {
   router.with(members.slow, group => {
     group.write("POST /join", join)
     group.write("POST /login", log_in)
+    group.write("POST /password", change_password)
   })
 }
 
@@ -45,4 +47,15 @@ fn log_in(_: Anyone<NoLimit>, request: Request) -> Response {
 
 fn log_out(caller: SignedIn<Text>, request: Request) -> Response {
   members.log_out(request, caller, database)
+}
+
+data PasswordChange is Json { old_password: Password, new_password: Password }
+
+// server/members slows guesses, ends all of the caller's tokens and adds a new one to the reply.
+fn change_password(caller: SignedIn<Text>, request: Request, change: PasswordChange) -> Response {
+  PasswordChange { old_password, new_password } = change
+  members.new_password(request, caller, old_password, new_password, database, (draft, member) => {
+    draft.tx.allow_when_full()  // or a thief could keep their way in by filling the server
+    member.to_response()
+  })
 }

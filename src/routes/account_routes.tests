@@ -1,6 +1,6 @@
 import json
 import tasks
-import server/scenarios { Reply, anonymous, checkpoint, start }
+import server/scenarios { Reply, TestClient, anonymous, checkpoint, start }
 import ../main
 import ../scenes { Team, is_refusal, sign_up, with_server }
 
@@ -157,5 +157,139 @@ test "the join code is in no reply, log or file" {
     expect since.was_logged("/join") and since.places_reached(join_code).is_empty()
     expect scenarios.count_writes_containing("mia-meyer") > 0
     expect scenarios.count_writes_containing(join_code) == 0
+  })
+}
+
+// ## Changing a password
+
+fn send_change(client: TestClient, old_password: Str, new_password: Str) -> Reply {
+  body = json.object().put("old_password", old_password).put("new_password", new_password)
+  client.post("/password", body.finish())
+}
+
+fn send_login(name: Str, password: Str) -> Reply {
+  anonymous().post("/login", json.object().put("name", name).put("password", password).finish())
+}
+
+fn status_for(client: TestClient) -> Int { client.get("/projects").status() }
+
+test "a new password ends the old one and every earlier token, and keeps roles and drafts" {
+  with_server(() => {
+    (team, name, original) = (Team.new(), "salt-translator", "salt-translator password")
+    _ = team.draft("Keep", "Burg", 1, 40)
+    earlier = [team.translator, scenes.log_in(name)]
+
+    expect send_change(anonymous(), original, "a new password").status() == 401
+    expect is_refusal(send_change(earlier[0], "a guess", "a new password"), 403, "bad_password")
+    for weak in ["short", "password", "x".repeat(4_097)] {
+      joining = json.object().put("name", "mia").put("password", weak).finish()
+      expect is_refusal(anonymous().post("/join", joining), 400, "bad_password")
+      expect is_refusal(send_change(earlier[0], original, weak), 400, "bad_password")
+    }
+
+    for client in earlier { expect status_for(client) == 200 }
+    expect send_login(name, original).status() == 200
+
+    changed = send_change(earlier[0], original, "a new password")
+    expect changed.status() == 200
+    for is_restarted in [false, true] {
+      if is_restarted {
+        scenarios.power_loss()
+        start([])
+      }
+
+      for client in earlier { expect status_for(client) == 401 }
+      expect send_login(name, original).status() == 401
+      expect send_login(name, "a new password").status() == 200
+
+      drafts = anonymous().with_login(changed).get("{team.path}/drafts")
+      expect drafts.text_at("drafts.0.text") == "Burg"
+      expect status_for(team.author) == 200
+    }
+  })
+}
+
+test "choosing the same password again still ends the earlier tokens" {
+  with_server(() => {
+    tam = sign_up("tam")
+    expect send_change(tam, "tam password", "tam password").status() == 200
+    expect status_for(tam) == 401
+  })
+}
+
+test "repeating an earlier request by its idempotency key gets nobody back in" {
+  with_server(() => {
+    login = `{"name":"tam","password":"tam password"}`
+    _ = anonymous().with_header("idempotency-key", "join").post("/join", login)
+    logging_in = anonymous().with_header("idempotency-key", "login")
+    tam = anonymous()
+      .with_login(logging_in.post("/login", login))
+      .with_header("idempotency-key", "k")
+    expect send_change(tam, "tam password", "a new password").status() == 200
+
+    expect anonymous().with_header("idempotency-key", "join").post("/join", login).status() == 409
+    expect logging_in.post("/login", login).status() == 401
+    expect send_change(tam, "tam password", "a new password").status() == 401
+  })
+}
+
+test "guesses at the old password are slowed" {
+  with_server(() => {
+    tam = sign_up("tam")
+    began = Clock.monotonic()
+    for _ in 0..9 {
+      expect send_change(tam, "a guess", "a new password").status() == 403
+    }
+
+    expect Clock.monotonic() - began >= 5s  // Five are free, and then there's one every 1.5 s.
+
+    expect tasks.map_index(40, _ => send_change(tam, "a guess", "a new password").status()).has(429)
+    expect status_for(tam) == 200
+  })
+}
+
+test "a thief who logs in as the password changes is left with no token that works" {
+  with_server(() => {
+    tam = sign_up("tam")
+    (changed, logins) = simulate(only: [], () => {
+      tasks.all(
+        () => send_change(tam, "tam password", "a new password"),
+        () => tasks.map_index(3, _ => send_login("tam", "tam password")),
+      )
+    })
+
+    expect changed.status() == 200
+    for login in logins {
+      expect login.status() == 401 or status_for(anonymous().with_login(login)) == 401
+    }
+  })
+}
+
+test "of two changes at once, exactly one takes effect" {
+  with_server(() => {
+    clients = [sign_up("tam"), scenes.log_in("tam")]
+    changes = simulate(only: [], () => {
+      tasks.map_index(2, i => send_change(clients[i], "tam password", "new password {i}"))
+    })
+
+    expect changes.count(change => change.status() == 200) == 1
+    for i, change in changes {
+      expect (send_login("tam", "new password {i}").status() == 200) == (change.status() == 200)
+    }
+  })
+}
+
+test "whatever fails, a password and its tokens end together, and an acknowledged change holds" {
+  set_time_limit(120s)
+  with_server(() => {
+    tam = sign_up("tam")
+    changed = simulate(() => send_change(tam, "tam password", "a new password"))
+
+    is_changed = send_login("tam", "a new password").status() == 200
+    if changed.end is :status(200) { expect is_changed }
+
+    of_earlier = if is_changed { 401 } else { 200 }
+    expect status_for(tam) == of_earlier
+      and send_login("tam", "tam password").status() == of_earlier
   })
 }
