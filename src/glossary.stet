@@ -5,7 +5,7 @@ import ./paging { Paging }
 import ./projects { Member, Projects }
 import ./proposal { Proposal }
 import ./quotas { Quotas }
-import ./rendering { Rendering, Stamp, Status, Veto }
+import ./rendering { Rejection, Rendering, Stamp, Status, Veto }
 import ./scope { Scope }
 import ./words { Note, Phrase }
 
@@ -140,17 +140,18 @@ fn Glossary.walk(self, member: Member, term: Phrase?) -> store.Iter<RowKey, Rend
   @rows.all().under(member.project_id)
 }
 
-// A revision has to name a vetoed rendering of its own term. Vetoes are final, so one that passes
-// when it's drafted is still right when it's submitted. The link goes just one way, since a mark on
-// the vetoed rendering would tell the author about the draft.
+// A revision has to name a vetoed or rejected rendering of its own term. Both are final, so one
+// that passes when it's drafted is still right when it's submitted. The link goes just one way,
+// since a mark on the revised rendering would tell the author about the draft.
 pub fn Glossary.check_revision(self, member: Member, proposal: Proposal) {
   claim succeeds == @may_revise(member.project_id, words.key(proposal.term), proposal.revises)
 
   id = proposal.revises else return
-  if @rows.get((member.project_id, words.key(proposal.term), id))?.status() != :vetoed {
+  status = @rows.get((member.project_id, words.key(proposal.term), id))?.status()
+  if status != :vetoed and status != :rejected {
     fail error.new(
       422,
-      "Only a vetoed rendering of the same term can be revised.",
+      "Only a vetoed or rejected rendering of the same term can be revised.",
       code: "not_revisable",
     )
   }
@@ -158,7 +159,7 @@ pub fn Glossary.check_revision(self, member: Member, proposal: Proposal) {
 
 pub spec fn Glossary.may_revise(self, project_id: Str, term_key: Str, revises: Text?) -> Bool {
   id = revises else return true
-  @rows.row((project_id, term_key, id)) is some(revised) and revised.vetoed is not none
+  @rows.row((project_id, term_key, id)) is some(revised) and revised.has_ended()
 }
 
 // The rendering that applies to a term in a chapter, with its id.
@@ -216,6 +217,7 @@ spec fn is_of_term(rendering: Rendering, term: Str) -> Bool {
 pub spec fn is_in_force(rendering: Rendering, chapter: Int) -> Bool {
   rendering.approved is not none
     and rendering.vetoed is none
+    and rendering.rejected is none
     and rendering.proposal.scope.first <= chapter <= rendering.proposal.scope.last
 }
 
@@ -298,6 +300,7 @@ pub fn Glossary.approve(edit self, member: Member, id: Str, now: Moment) -> Rend
     :submitted => {}
     :approved => fail error.conflict("It's already approved.", code: "already_approved")
     :vetoed => fail error.conflict("The author has vetoed it.", code: "vetoed")
+    :rejected => fail error.conflict("An editor has rejected it.", code: "rejected")
   }
 
   if @rival_scope(key, found.proposal.scope) is some(rival) {
@@ -316,7 +319,7 @@ pub fn Glossary.veto(edit self, member: Member, id: Str, reason: Note, now: Mome
   // An author can veto anything that's submitted or approved.
   claim every term: Text {
     if (old self).rows.row((member.project_id, term, id)) is some(unwanted) {
-      succeeds == (member.role == :author and unwanted.vetoed is none)
+      succeeds == (member.role == :author and not unwanted.has_ended())
     }
   }
 
@@ -335,11 +338,49 @@ pub fn Glossary.veto(edit self, member: Member, id: Str, reason: Note, now: Mome
 
   member.require_role(:author)
   (key, found) = @find(member, id)
-  if found.status() == :vetoed { fail error.conflict("It's already vetoed.", code: "vetoed") }
+  match found.status() {
+    :submitted | :approved => {}
+    :vetoed => fail error.conflict("It's already vetoed.", code: "vetoed")
+    :rejected => fail error.conflict("An editor has rejected it.", code: "rejected")
+  }
 
   vetoed = Rendering { ..found, vetoed: Veto { by: member.name, at: now, reason } }
   @rows.put(key, vetoed)
   vetoed
+}
+
+pub fn Glossary.reject(edit self, member: Member, id: Str, reason: Note, now: Moment) -> Rendering {
+  // An editor can reject anything that's submitted or approved.
+  claim every term: Text {
+    if (old self).rows.row((member.project_id, term, id)) is some(unwanted) {
+      succeeds == (member.role == :editor and not unwanted.has_ended())
+    }
+  }
+
+  // Then that rendering is rejected, with nothing else about it changed, and no other is touched.
+  claim every term: Text {
+    key = (member.project_id, term, id)
+    if succeeds and (old self).rows.row(key) is some(unwanted) {
+      result == Rendering { ..unwanted, rejected: Rejection { by: member.name, at: now, reason } }
+        and @rows.row(key) == result
+        and @rows.differs_only_at((old self).rows, key)
+    }
+  }
+
+  claim if succeeds { (old self).has(member.project_id, id) }
+  claim if fails { identical(self, old self) }
+
+  member.require_role(:editor)
+  (key, found) = @find(member, id)
+  match found.status() {
+    :submitted | :approved => {}
+    :vetoed => fail error.conflict("The author has vetoed it.", code: "vetoed")
+    :rejected => fail error.conflict("It's already rejected.", code: "rejected")
+  }
+
+  rejected = Rendering { ..found, rejected: Rejection { by: member.name, at: now, reason } }
+  @rows.put(key, rejected)
+  rejected
 }
 
 // ## Ties
@@ -428,6 +469,10 @@ pub fn Glossary.vetoes_were_final(self, before: Glossary) -> Bool {
   @rows.all_old_rows(before.rows, rendering => rendering.vetoed is none)
 }
 
+pub fn Glossary.rejections_were_final(self, before: Glossary) -> Bool {
+  @rows.all_old_rows(before.rows, rendering => rendering.rejected is none)
+}
+
 pub fn Glossary.roles_were_respected(
   self,
   before: Glossary,
@@ -440,6 +485,7 @@ pub fn Glossary.roles_were_respected(
     (was is not none or role == :translator)
       and (now?.approved == was?.approved or is_fair_approval)
       and (now?.vetoed == was?.vetoed or role == :author)
+      and (now?.rejected == was?.rejected or role == :editor)
   })
 }
 
@@ -451,10 +497,11 @@ pub fn Glossary.stamps_were_true(
   time: Moment,
 ) -> Bool {
   @rows.all_changes(before.rows, ((project_id, _, _), was, now) => {
-    Rendering { submitted, approved, vetoed, .. } = now else return true
+    Rendering { submitted, approved, vetoed, rejected, .. } = now else return true
     name = teams.name_of(project_id, user_id)
     (submitted == was?.submitted or (submitted.by == name and submitted.at == time))
       and (approved == was?.approved or (approved?.by == name and approved?.at == time))
       and (vetoed == was?.vetoed or (vetoed?.by == name and vetoed?.at == time))
+      and (rejected == was?.rejected or (rejected?.by == name and rejected?.at == time))
   })
 }

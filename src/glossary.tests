@@ -5,6 +5,7 @@ const epoch = Moment.epoch()
 // In the sample team, each person's name is their id.
 fn stamp_of(user_id: Str) -> Stamp { Stamp { by: user_id, at: epoch } }
 fn veto_of(user_id: Str) -> Veto { Veto { by: user_id, at: epoch, reason: "" } }
+fn rejection_of(user_id: Str) -> Rejection { Rejection { by: user_id, at: epoch, reason: "" } }
 
 fn key_of(id: Str) -> RowKey { ("book", "warden", id) }
 
@@ -16,6 +17,8 @@ fn sample() -> Glossary {
   _ = glossary.submit(member("translator"), "tying", warden(6, 8), epoch, Quotas {})
   _ = glossary.submit(member("translator"), "vetoed", warden(1, 2), epoch, Quotas {})
   _ = glossary.veto(member("author"), "vetoed", "", epoch)
+  _ = glossary.submit(member("translator"), "rejected", warden(1, 2), epoch, Quotas {})
+  _ = glossary.reject(member("editor"), "rejected", "Typo", epoch)
   glossary
 }
 
@@ -29,6 +32,7 @@ fn is_allowed(user_id: Str, make_edit: fn(edit Glossary)) -> Bool {
     and after.roles_were_respected(before, sample_teams(), user_id)
     and after.stamps_were_true(before, sample_teams(), user_id, epoch)
     and after.vetoes_were_final(before)
+    and after.rejections_were_final(before)
     and after.no_tie_was_approved(before)
 }
 
@@ -87,6 +91,17 @@ test "the rules let only an author veto, and nobody undo it" {
   expect not may_edit(user_id, "vetoed", row => { row.approved = stamp })
 }
 
+test "the rules let only an editor reject, and nobody change what's rejected" {
+  user_id = each("translator", "editor", "author", "outsider")
+  rejection = rejection_of(user_id)
+  expect may_edit(user_id, each("submitted", "approved"), row => { row.rejected = rejection })
+    == (user_id == "editor")
+  expect not may_edit(user_id, each("vetoed", "rejected"), row => { row.rejected = rejection })
+  expect not may_edit(user_id, "rejected", row => { row.rejected = none })
+  expect not may_edit(user_id, "rejected", row => { row.approved = stamp_of(user_id) })
+  expect not may_edit(user_id, "rejected", row => { row.vetoed = veto_of(user_id) })
+}
+
 test "the rules refuse a submission, an approval or a veto with another name or time on it" {
   (is_own_name, is_now) = (each(true, false), each(true, false))
   at = if is_now { epoch } else { epoch + 1ms }
@@ -105,6 +120,11 @@ test "the rules refuse a submission, an approval or a veto with another name or 
     == is_true
   expect may_edit("author", "approved", it => { it.vetoed = Veto { by: author, at, reason: "" } })
     == is_true
+}
+
+test "the rules refuse a rejection with another name or time on it" {
+  forged = each(rejection_of("colleague"), Rejection { ..rejection_of("editor"), at: epoch + 1ms })
+  expect not may_edit("editor", "approved", row => { row.rejected = forged })
 }
 
 test "a term has at most 5,000 renderings, which leaves room for other terms" {

@@ -36,6 +36,7 @@ pub type RenderingCall =
   | show(Text)
   | approve(Text)
   | veto(Text, rendering_routes.Objection)
+  | reject(Text, rendering_routes.Objection)
 
 pub type DraftCall =
   | create(Text, Proposal, Quotas)
@@ -69,6 +70,7 @@ fn RenderingCall.answer(self, edit state: State, asker: Asker) -> Response {
     :approve(id) => rendering_routes.answer_approve(edit state, tx, project, id)
     // allow(lost-edit): each run needs a Tx of its own, and neither is saved.
     :veto(id, why) => rendering_routes.answer_veto(edit state, edit tx, project, id, why)
+    :reject(id, why) => rendering_routes.answer_reject(edit state, edit tx, project, id, why)
   }
 }
 

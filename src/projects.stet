@@ -200,7 +200,7 @@ pub fn Projects.only_owners_chose_teams(self, before: Projects, user_id: Str) ->
   })
 }
 
-// A seat's name goes on whatever its holder submits, approves or vetoes.
+// A seat's name goes on whatever its holder submits, approves, vetoes or rejects.
 pub fn Projects.seats_got_true_names(
   self,
   before: Projects,

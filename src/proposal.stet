@@ -3,7 +3,7 @@ import ./scope { Scope }
 import ./words { Note, Phrase }
 
 // What a translator writes: that in these chapters, `term` should come out as `text`.
-// `revises` is the id of a vetoed rendering that this is meant to replace.
+// `revises` is the id of a vetoed or rejected rendering that this is meant to replace.
 pub data Proposal {
   term: Phrase,
   text: Phrase,

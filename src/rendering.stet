@@ -8,6 +8,7 @@ import ./words { Note }
 pub data Stamp is Json { by: Text, at: Moment }
 
 pub data Veto is Json { by: Text, at: Moment, reason: Note }
+pub data Rejection is Json { by: Text, at: Moment, reason: Note }
 
 // Nothing here comes from its time as a draft, such as when it was begun or how often it changed.
 pub data Rendering {
@@ -16,6 +17,7 @@ pub data Rendering {
   submitted: Stamp,
   approved: Stamp? = none,
   vetoed: Veto? = none,
+  rejected: Rejection? = none,
 }
 
 pub Rendering is store.Row {
@@ -44,11 +46,16 @@ data RenderingV1 {
 
 pub RenderingV1 is store.Row
 
-pub type Status = submitted | approved | vetoed
+pub type Status = submitted | approved | vetoed | rejected
 
 pub fn Rendering.status(self) -> Status {
   claim (result == :vetoed) == (@vetoed is not none)
-  claim (result == :approved) == (@approved is not none and @vetoed is none)
+  claim (result == :rejected) == (@rejected is not none and @vetoed is none)
+  claim (result == :approved) == (@approved is not none and not @has_ended())
 
-  if @vetoed is not none { :vetoed } else if @approved is not none { :approved } else { :submitted }
+  if @vetoed is not none { return :vetoed }
+  if @rejected is not none { return :rejected }
+  if @approved is not none { :approved } else { :submitted }
 }
+
+pub spec fn Rendering.has_ended(self) -> Bool { @vetoed is not none or @rejected is not none }

@@ -85,3 +85,4 @@ pub fn Team.applies(self, term: Str, chapter: Int) -> Text? {
 }
 
 pub fn Team.veto(self, rendering: Str) -> Reply { @author.post("{rendering}/veto", `{}`) }
+pub fn Team.reject(self, rendering: Str) -> Reply { @editor.post("{rendering}/reject", `{}`) }

@@ -67,19 +67,23 @@ pub State is saved_state.Stored {
     proved require if before.glossary.is_well_filed() { glossary.is_well_filed() }
 
     kept_roles = tx.keeps_rule(
-      "only a translator submits, only an editor approves and only an author vetoes",
+      "only a translator submits, only an editor approves or rejects, and only an author vetoes",
       glossary.roles_were_respected(before.glossary, before.projects, tx.user_id),
     )
     proved require kept_roles
 
     kept_stamps = tx.keeps_rule(
-      "a submission, an approval or a veto says who really made it, and when",
+      "a submission, an approval, a veto or a rejection says who really made it, and when",
       glossary.stamps_were_true(before.glossary, before.projects, tx.user_id, tx.now),
     )
     proved require kept_stamps
 
     kept_vetoes = tx.keeps_rule("a veto is final", glossary.vetoes_were_final(before.glossary))
     proved require kept_vetoes
+
+    kept_rejections =
+      tx.keeps_rule("a rejection is final", glossary.rejections_were_final(before.glossary))
+    proved require kept_rejections
 
     kept_no_ties =
       tx.keeps_rule("an approval never makes a tie", glossary.no_tie_was_approved(before.glossary))

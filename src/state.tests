@@ -32,14 +32,14 @@ test "a change that's made as someone else is refused" {
   approved = sample_after(it => _ = it.glossary.approve(member("editor"), "1", epoch))
   expect broken_rule("editor", sample(), approved) is none
   expect broken_rule("author", sample(), approved)
-    == "only a translator submits, only an editor approves and only an author vetoes"
+    == "only a translator submits, only an editor approves or rejects, and only an author vetoes"
 
   submitted = sample_after(it => {
     _ = it.glossary.submit(member("translator"), "2", warden(1, 9), epoch, Quotas {})
   })
 
   expect broken_rule("colleague", sample(), submitted)
-    == "a submission, an approval or a veto says who really made it, and when"
+    == "a submission, an approval, a veto or a rejection says who really made it, and when"
 
   dismissed = sample_after(it => it.projects.unseat(member("editor"), "author"))
   expect broken_rule("editor", sample(), dismissed) is none
@@ -58,6 +58,15 @@ test "a change that undoes a submission or a veto is refused" {
 
   reworded = sample_after(it => _ = it.glossary.veto(member("author"), "1", "On reflection", epoch))
   expect broken_rule("author", vetoed, reworded) == "a veto is final"
+}
+
+test "a change that undoes or rewords a rejection is refused" {
+  rejected = sample_after(it => _ = it.glossary.reject(member("editor"), "1", "", epoch))
+  expect broken_rule("editor", sample(), rejected) is none
+  expect broken_rule("editor", rejected, sample()) is not none
+
+  reworded = sample_after(it => _ = it.glossary.reject(member("editor"), "1", "Typo", epoch))
+  expect broken_rule("editor", rejected, reworded) == "a rejection is final"
 }
 
 test "a seat for someone who has no such account is refused" {

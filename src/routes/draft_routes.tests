@@ -119,7 +119,7 @@ test "a vetoed rendering is revised by a new draft, which needs its own approval
   })
 }
 
-test "only a vetoed rendering of the same term and project can be revised" {
+test "only a vetoed or rejected rendering of the same term and project can be revised" {
   with_server(() => {
     (team, other) = (Team.new(), Team.new("other"))
     draft = team.draft("Warden", "Hüter", 1, 9)
@@ -127,6 +127,7 @@ test "only a vetoed rendering of the same term and project can be revised" {
       team.approve(team.submit("Warden", "Wächter", 1, 9)).text_at("id"),
       team.veto(team.submit("Mist", "Nebel", 1, 9)).text_at("id"),
       other.veto(other.submit("Warden", "Wächter", 1, 9)).text_at("id"),
+      other.reject(other.submit("Warden", "Wächter", 1, 9)).text_at("id"),
       "nothing",
       "x".repeat(60_000),
     ] {
@@ -137,6 +138,27 @@ test "only a vetoed rendering of the same term and project can be revised" {
 
     expect team.translator.get("{team.path}/drafts").int_at("drafts.size") == 1
     expect team.translator.get(draft).json_at("revises") == "null"
+  })
+}
+
+test "a rejected rendering can be revised under its own term, and counts toward the quotas" {
+  with_small_server(() => {
+    team = Team.new()
+    id = team.reject(team.submit("Keep", "Turm", 5, 5)).text_at("id")
+    stray = team.translator.post("{team.path}/drafts", proposal("Warden", "Hüter", 5, 5, id))
+    expect is_refusal(stray, 422, "not_revisable")
+
+    revision = team.translator.post("{team.path}/drafts", proposal("Keep", "Wehrturm", 5, 5, id))
+    expect revision.status() == 201
+
+    submission = "{team.path}/drafts/{revision.text_at("id")}/submit"
+    for (term, code) in [("Keep", "too_many_of_term"), ("Mist", "too_many_renderings")] {
+      for _ in 0..2 {
+        expect team.reject(team.submit(term, "Turm", 5, 5)).status() == 200
+      }
+
+      expect is_refusal(team.translator.post(submission, ""), 409, code)
+    }
   })
 }
 

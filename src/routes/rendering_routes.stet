@@ -6,7 +6,7 @@ import server/saved_state { Tx }
 import server/verbs { Verbs }
 import ../glossary { Filter, is_in_force, is_match, span }
 import ../paging { Paging }
-import ../rendering { Rendering, Stamp, Status, Veto }
+import ../rendering { Rejection, Rendering, Stamp, Status, Veto }
 import ../scope { Chapter, Scope }
 import ../state { State, database }
 import ../words { Note, Phrase, SearchText }
@@ -17,6 +17,7 @@ pub fn add_routes(edit router: http.Router<Text>) {
   router.read("GET /projects/:project/renderings/:id", show)
   router.write("POST /projects/:project/renderings/:id/approve", approve)
   router.write("POST /projects/:project/renderings/:id/veto", veto)
+  router.write("POST /projects/:project/renderings/:id/reject", reject)
 }
 
 pub data RenderingReply {
@@ -30,6 +31,7 @@ pub data RenderingReply {
   submitted: Stamp,
   approved: Stamp?,
   vetoed: Veto?,
+  rejected: Rejection?,
 }
 
 pub RenderingReply is Json { writes_null = true }
@@ -43,12 +45,13 @@ spec fn RenderingReply.shows(self, rendering: Rendering) -> Bool {
     and @submitted == rendering.submitted
     and @approved == rendering.approved
     and @vetoed == rendering.vetoed
+    and @rejected == rendering.rejected
 }
 
 pub fn rendering_reply(id: Str, rendering: Rendering) -> RenderingReply {
   claim result.id == id and result.shows(rendering)
 
-  Rendering { proposal, submitted, approved, vetoed, .. } = rendering
+  Rendering { proposal, submitted, approved, vetoed, rejected, .. } = rendering
   RenderingReply {
     id,
     term: proposal.term,
@@ -60,6 +63,7 @@ pub fn rendering_reply(id: Str, rendering: Rendering) -> RenderingReply {
     submitted,
     approved,
     vetoed,
+    rejected,
   }
 }
 
@@ -208,7 +212,7 @@ pub fn answer_veto(
     key = (project, term, id)
     if (old state).glossary.row(key) is some(unwanted) {
       is_allowed =
-        (old state).projects.role_of(project, tx.user_id) == :author and unwanted.vetoed is none
+        (old state).projects.role_of(project, tx.user_id) == :author and not unwanted.has_ended()
       succeeds == is_allowed
         and (if succeeds {
           state.glossary.row(key)?.vetoed?.reason == why.reason
@@ -220,4 +224,43 @@ pub fn answer_veto(
   vetoed = state.glossary.veto(state.projects.writer(tx, project), id, why.reason, tx.now)
   tx.allow_when_full()  // or anyone could hold off a veto by filling the server
   http.json_of(200, rendering_reply(id, vetoed))
+}
+
+fn reject(
+  caller: SignedIn<Text>,
+  request: Request,
+  project: Str,
+  id: Str,
+  why: Objection,
+) -> Response {
+  database.write(
+    request,
+    caller,
+    (state, tx) => answer_reject(edit state, edit tx, project, id, why),
+  )
+}
+
+pub fn answer_reject(
+  edit state: State,
+  edit tx: Tx,
+  project: Str,
+  id: Str,
+  why: Objection,
+) -> Response {
+  claim every term: Text {
+    key = (project, term, id)
+    if (old state).glossary.row(key) is some(unwanted) {
+      is_allowed =
+        (old state).projects.role_of(project, tx.user_id) == :editor and not unwanted.has_ended()
+      succeeds == is_allowed
+        and (if succeeds {
+          state.glossary.row(key)?.rejected?.reason == why.reason
+            and state.glossary.differs_only_at((old state).glossary, key)
+        })
+    }
+  }
+
+  rejected = state.glossary.reject(state.projects.writer(tx, project), id, why.reason, tx.now)
+  tx.allow_when_full()  // or anyone could hold off a rejection by filling the server
+  http.json_of(200, rendering_reply(id, rejected))
 }

@@ -1,6 +1,6 @@
 import tasks
 import server/scenarios
-import ../scenes { Team, is_refusal, with_server }
+import ../scenes { Team, is_refusal, sign_up, with_server }
 
 with scenarios
 
@@ -163,6 +163,95 @@ test "a veto wins a race with an approval" {
     })
 
     expect vetoed.status() == 200 and team.applies("Warden", 5) is none
+  })
+}
+
+test "an editor rejects a typo that they approved, which clears the way for its correction" {
+  with_server(() => {
+    team = Team.new()
+    _ = team.approved("Keep", "Burg", 1, 40)
+    typo = team.approved("Keep", "Bergfreid", 1, 30)
+    correction = team.submit("Keep", "Bergfried", 1, 30)
+    expect is_refusal(team.approve(correction), 409, "scope_tie")
+
+    approval = team.editor.get(typo).json_at("approved")
+    rejected = team.editor.post("{typo}/reject", `{"reason":"Typo"}`)
+    expect rejected.status() == 200 and rejected.text_at("status") == "rejected"
+    expect rejected.text_at("rejected.by") == "salt-editor"
+    expect rejected.text_at("rejected.reason") == "Typo"
+    expect rejected.json_at("approved") == approval and rejected.json_at("vetoed") == "null"
+    expect team.applies("Keep", 5) == "Burg"
+    expect team.approve(correction).status() == 200 and team.applies("Keep", 5) == "Bergfried"
+
+    scenarios.power_loss()
+    scenarios.start([])
+    expect team.applies("Keep", 5) == "Bergfried"
+    expect team.author.get(typo).body == rejected.body
+
+    _ = team.reject(team.submit("Keep", "Turm", 5, 5))
+    expect found_by(team, "term=Keep&status=rejected").sorted() == ["Bergfreid", "Turm"]
+    expect found_by(team, "term=Keep&status=approved").sorted() == ["Bergfried", "Burg"]
+    expect found_by(team, "term=Keep&status=submitted").is_empty()
+    expect found_by(team, "term=Keep&status=vetoed").is_empty()
+    expect found_by(team, "term=Keep").size == 4
+  })
+}
+
+test "a rejection needs no approval or reason, and is final" {
+  with_server(() => {
+    team = Team.new()
+    rendering = team.submit("Keep", "Turm", 5, 5)
+    rejected = team.reject(rendering)
+    expect rejected.json_at("approved") == "null" and rejected.text_at("rejected.reason") == ""
+    for reply in [team.approve(rendering), team.veto(rendering), team.reject(rendering)] {
+      expect is_refusal(reply, 409, "rejected")
+    }
+
+    expect team.author.get(rendering).body == rejected.body
+  })
+}
+
+test "only an editor rejects, and not what has been vetoed" {
+  with_server(() => {
+    team = Team.new()
+    rendering = team.approved("Keep", "Burg", 1, 40)
+    for member in [team.translator, team.author] {
+      expect is_refusal(member.post("{rendering}/reject", `{}`), 403, "wrong_role")
+    }
+
+    expect is_refusal(sign_up("outsider").post("{rendering}/reject", `{}`), 404, "not_found")
+
+    _ = team.veto(rendering)
+    expect is_refusal(team.reject(rendering), 409, "vetoed")
+    expect team.editor.get(rendering).json_at("rejected") == "null"
+  })
+}
+
+test "rejecting a draft is refused just as rejecting nothing is" {
+  with_server(() => {
+    team = Team.new()
+    of_draft = team.reject(team.draft("Keep", "Burg", 1, 40).replace("/drafts/", "/renderings/"))
+    of_nothing = team.reject("{team.path}/renderings/{"0".repeat(32)}")
+    expect of_draft.status() == 404 and of_nothing.status() == 404
+    expect of_draft.body == of_nothing.body
+  })
+}
+
+test "of a veto and a rejection that race with an approval, exactly one ends the rendering" {
+  with_server(() => {
+    team = Team.new()
+    rendering = team.submit("Keep", "Burg", 1, 40)
+    (_, vetoed, rejected) = simulate(only: [], () => {
+      tasks.all(
+        () => team.approve(rendering),
+        () => team.veto(rendering),
+        () => team.reject(rendering),
+      )
+    })
+
+    (winner, loser) = if vetoed.status() == 200 { (vetoed, rejected) } else { (rejected, vetoed) }
+    expect is_refusal(loser, 409, winner.text_at("status"))
+    expect team.author.get(rendering).body == winner.body and team.applies("Keep", 5) is none
   })
 }
 
