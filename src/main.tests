@@ -20,6 +20,7 @@ fn set_up_customer(name: Str) -> Customer {
   revision = proposal("{name} warden", "{name} Wächter", 1, 9, revises: vetoed)
   draft_id = team.translator.post("{team.path}/drafts", revision).text_at("id")
   _ = team.translator.put("{team.path}/drafts/{draft_id}", revision)
+  _ = team.reject(team.submit("{name} warden", "{name} Posten", 1, 9))
   _ = team.submit("{name} mist", "{name} Nebel", 1, 9)
   _ = team.submit("{name} mist", "{name} Schleier", 3, 4)  // This ties with the next.
   _ = team.approved("{name} mist", "{name} Dunst", 2, 3)
@@ -33,6 +34,8 @@ fn set_up_customer(name: Str) -> Customer {
       (team.translator, "POST /projects/:project/renderings/:id/approve"),
       (team.editor, "POST /projects/:project/renderings/:id/veto"),
       (team.translator, "POST /projects/:project/renderings/:id/veto"),
+      (team.author, "POST /projects/:project/renderings/:id/reject"),
+      (team.translator, "POST /projects/:project/renderings/:id/reject"),
     ],
     leavers: [(spare, team.editor.new_request("DELETE", "{team.path}/members/{spare_id}", ""))],
   }

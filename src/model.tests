@@ -41,7 +41,7 @@ data Wording { term: Term, spelling: Spelling, word: Word, first: Start, length:
 
 fn Wording.chapters(self) -> List<Int> { List.filled_by(@length, i => @first + i) }
 
-type Stage = drafted | discarded | submitted | approved | vetoed
+type Stage = drafted | discarded | submitted | approved | vetoed | rejected
 
 // `add` drafts, submits and approves a new entry. `revise` drafts one that revises an earlier one.
 type Kind =
@@ -53,6 +53,7 @@ type Kind =
   | submit
   | approve
   | veto
+  | reject
   | give_role
   | remove
   | crash
@@ -93,9 +94,10 @@ data Entry {
   stage: Stage = :drafted,
   approver: Person? = none,
   vetoer: Person? = none,
+  rejecter: Person? = none,
 }
 
-fn Entry.is_shared(self) -> Bool { @stage is :submitted | :approved | :vetoed }
+fn Entry.is_shared(self) -> Bool { @stage is :submitted | :approved | :vetoed | :rejected }
 
 type Model {
   team: Team,
@@ -137,8 +139,9 @@ fn Model.draft_refusal(self, person: Person, at: Int) -> Int? {
 
 fn Model.revision_refusal(self, wording: Wording, revises: Text?) -> Int? {
   id = try revises
-  is_fair =
-    @entries.any(it => it.id == id and it.stage == :vetoed and it.wording.term == wording.term)
+  is_fair = @entries.any(
+    it => it.id == id and it.stage is :vetoed | :rejected and it.wording.term == wording.term
+  )
   if is_fair { none } else { 422 }
 }
 
@@ -191,7 +194,7 @@ fn Model.approve(edit self, by: Person, at: Int) {
   expected = @refusal(by, :editor) else match entry.stage {
     :drafted | :discarded => 404
     :submitted => if would_tie { 409 } else { 200 }
-    :approved | :vetoed => 409
+    :approved | :vetoed | :rejected => 409
   }
 
   expect @client(by).post("{@team.path}/renderings/{entry.id}/approve", "").status() == expected
@@ -205,11 +208,25 @@ fn Model.veto(edit self, by: Person, at: Int) {
   expected = @refusal(by, :author) else match entry.stage {
     :drafted | :discarded => 404
     :submitted | :approved => 200
-    :vetoed => 409
+    :vetoed | :rejected => 409
   }
 
   expect @client(by).post("{@team.path}/renderings/{entry.id}/veto", `{}`).status() == expected
   if expected == 200 { @entries[at] = Entry { ..entry, stage: :vetoed, vetoer: by } }
+}
+
+fn Model.reject(edit self, by: Person, at: Int) {
+  entry = copy @entries[at]
+  expected = @refusal(by, :editor) else match entry.stage {
+    :drafted | :discarded => 404
+    :submitted | :approved => 200
+    :vetoed | :rejected => 409
+  }
+
+  expect @client(by).post("{@team.path}/renderings/{entry.id}/reject", `{}`).status() == expected
+  if expected == 200 {
+    @entries[at] = Entry { ..entry, stage: :rejected, rejecter: by }
+  }
 }
 
 fn Model.give_role(edit self, person: Person, role: Role) {
@@ -249,7 +266,10 @@ fn Model.act(edit self, step: Step) {
       @approve(@actor(step, :editor), at)
     }
     :draft => @draft(@actor(step, :translator), wording, none)
-    :revise => @draft(@actor(step, :translator), wording, @entries[@target(step, [:vetoed])].id)
+    :revise => {
+      revised = @target(step, [:vetoed, :rejected])
+      @draft(@actor(step, :translator), wording, @entries[revised].id)
+    }
     :rewrite | :discard | :submit => {
       at = @target(step, [:drafted])
       by = if is_sensible { @entries[at].writer } else { person }
@@ -259,6 +279,7 @@ fn Model.act(edit self, step: Step) {
     }
     :approve => @approve(@actor(step, :editor), @target(step, [:submitted]))
     :veto => @veto(@actor(step, :author), @target(step, [:submitted, :approved]))
+    :reject => @reject(@actor(step, :editor), @target(step, [:submitted, :approved]))
     :give_role => @give_role(person, Role.all[pick % 3])
     :remove => @remove(person)
     :crash => {
@@ -277,7 +298,7 @@ fn Model.act(edit self, step: Step) {
 data Chapters { first: Int, last: Int }
 data Signed { by: Text }
 
-// A draft has none of the last four.
+// A draft has none of the last five.
 data Item is Json {
   id: Text,
   term: Text,
@@ -288,6 +309,7 @@ data Item is Json {
   submitted: Signed?,
   approved: Signed?,
   vetoed: Signed?,
+  rejected: Signed?,
 }
 
 data Listing is Json {
@@ -311,6 +333,7 @@ fn Entry.item(self) -> Item {
     submitted: if @is_shared() { signed(@writer) } else { none },
     approved: signed(@approver),
     vetoed: signed(@vetoer),
+    rejected: signed(@rejecter),
   }
 }
 
@@ -380,7 +403,8 @@ fn Model.compare(self, edit rng: random.Rng) {
 
   needle = one_of(edit rng, Needle.all)
   term = one_of<Term?>(edit rng, [none, Term.ash, Term.eowyn])
-  stage = one_of<Stage?>(edit rng, [none, Stage.submitted, Stage.approved, Stage.vetoed])
+  stage =
+    one_of<Stage?>(edit rng, [none, Stage.submitted, Stage.approved, Stage.vetoed, Stage.rejected])
   var search = "renderings?q={needle.text.percent_encode()}&status={stage?.name else ""}"
   if term is some(only) {
     search.add("&term={spelled(only, one_of(edit rng, Spelling.all)).percent_encode()}")
@@ -409,7 +433,7 @@ fn Model.compare(self, edit rng: random.Rng) {
 
 const busy_day: List<List<Kind>> = [
   [:draft, :draft, :veto, :veto, :revise, :revise, :revise, :rewrite, :rewrite, :rewrite],
-  [:discard, :submit, :submit, :approve, :approve, :remove, :give_role, :give_role],
+  [:discard, :submit, :submit, :reject, :approve, :approve, :remove, :give_role, :give_role],
 ]
 
 test "the server agrees with a plain list of entries" (seed: u32, steps: Steps) {

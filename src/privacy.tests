@@ -7,7 +7,7 @@ import ./scenes { Team, is_refusal, proposal, sign_up, with_server, with_small_s
 
 with scenarios
 
-// A team with a second translator, and a rendering of "warden" in each status.
+// A team with a second translator, and a submitted, an approved and a vetoed "warden".
 data Cast { team: Team, colleague: TestClient, vetoed_id: Text }
 
 fn Cast.new() -> Cast {
@@ -38,12 +38,19 @@ fn Cast.secretly(self, edit worlds: Worlds, act: fn() -> Reply) {
   )
 }
 
-test "nobody else can tell that a translator has a draft, even one that revises a vetoed rendering" {
+test "nobody else can tell that a translator has a draft, even a revision" {
   set_time_limit(5m)
   two_worlds.run(with_server, worlds => {
     cast = Cast.new()
-    revision = proposal("warden", "Hüter", 1, 9, cast.vetoed_id)
-    cast.secretly(edit worlds, () => cast.team.translator.post("{cast.team.path}/drafts", revision))
+    team = cast.team
+    rejected_id = team.reject(team.submit("warden", "Posten", 1, 9)).text_at("id")
+    cast.secretly(edit worlds, () => {
+      of_rejected = proposal("warden", "Vogt", 1, 9, rejected_id)
+      expect team.translator.post("{team.path}/drafts", of_rejected).status() == 201
+      team.translator.post("{team.path}/drafts", proposal("warden", "Hüter", 1, 9, cast.vetoed_id))
+    })
+
+    worlds.also_get(["{team.path}/renderings?status=rejected"])
   })
 }
 

@@ -60,13 +60,24 @@ fn main() {
   project = new_project(editor, "editor")
   tam = editor.post_json<Saved>("/projects/{project}/members", `{"name":"tam","role":"translator"}`)
   _ = editor.post_json<Saved>("/projects/{project}/members", `{"name":"ada","role":"author"}`)
-  id = translator.post_json<Saved>("/projects/{project}/drafts", proposal("warden", 0)).id
-  _ = translator.post_json<Saved>("/projects/{project}/drafts/{id}/submit", `{}`)
-  _ = editor.post_json<Saved>("/projects/{project}/renderings/{id}/approve", `{}`)
+  var ids = List<Text>()
+  for term in ["warden", "keep"] {
+    id = translator.post_json<Saved>("/projects/{project}/drafts", proposal(term, 0)).id
+    _ = translator.post_json<Saved>("/projects/{project}/drafts/{id}/submit", `{}`)
+    ids.push(editor.post_json<Saved>("/projects/{project}/renderings/{id}/approve", `{}`).id)
+  }
+
   draft = translator.post_json<Saved>("/projects/{project}/drafts", proposal("mist", 0))
 
   fill(sign_up("mal"))
-  must_work("veto", author, "POST", "/projects/{project}/renderings/{id}/veto", objection)
+  must_work("veto", author, "POST", "/projects/{project}/renderings/{ids[0]}/veto", objection)
+  must_work(
+    "rejection",
+    editor,
+    "POST",
+    "/projects/{project}/renderings/{ids[1]}/reject",
+    objection,
+  )
   demotion = `{"name":"ada","role":"translator"}`
   must_work("demotion", editor, "POST", "/projects/{project}/members", demotion)
   must_work("discard", translator, "DELETE", "/projects/{project}/drafts/{draft.id}")

@@ -73,8 +73,8 @@ fn main() {
   _ = translator.get_json<Saved>("/projects/{project}/drafts/{extra}")  // The draft is kept.
 
   // These are the first term's.
-  (widest, narrowest) = (ids[0], ids[term_limit - 1])
-  for id in [widest, narrowest] {
+  (widest, middle, narrowest) = (ids[0], ids[term_limit / 2], ids[term_limit - 1])
+  for id in [widest, middle, narrowest] {
     _ = timed(
       "approve",
       () => editor.post_json<Saved>("/projects/{project}/renderings/{id}/approve", `{}`),
@@ -97,10 +97,16 @@ fn main() {
     () => author.post_json<Saved>("/projects/{project}/renderings/{narrowest}/veto", `{}`),
   )
 
-  // The veto is really on the disk.
+  why = json.object().put("reason", "𝄞".repeat(2_000)).finish()
+  _ = timed(
+    "reject",
+    () => editor.post_json<Saved>("/projects/{project}/renderings/{middle}/reject", why),
+  )
+
+  // The veto and the rejection are really on the disk.
   _ = exec.stop(server, :kill, 0s)
   server = timed("restart", () => start())
-  if author.get_json<Saved>(look_up).id != widest { panic("the veto is lost") }
+  if author.get_json<Saved>(look_up).id != widest { panic("the veto or the rejection is lost") }
 
   // On Windows, :term is a kill.
   stopped = exec.stop(server, :term, 10s)
