@@ -1,8 +1,8 @@
 # Notes
 
 ## Open questions about the spec
-- **May the new password be the old one?** Here it may, since it has just the rules of joining. That ends the earlier tokens, but the password hasn't changed, so it still logs in. The alternative is a 400.
-- **Should guesses at the join code be slowed?** Here they aren't, since the ticket gives no such limit. So the code has to be one that can't be guessed.
+- **Should a veto for some chapters refuse a word in the others?** Here it does, since the ticket has a check look for renderings "whatever their status or scope". So "Wärter", vetoed for 1 to 12, is `refused` in chapter 30 too, unless it applies there.
+- **Is the long-vowel mark "ー" Katakana?** Unicode gives it no script of its own. Here it is, and so are its half-width form and the half-width voicing marks, so that "Warden" is found in "マスターWarden".
 
 ## Rules that must always hold
 1. When I look a term up, I get the approved rendering with the narrowest scope that covers my chapter, or I'm told that there's none.
@@ -15,6 +15,9 @@
 8. With a join code set, nobody gets an account without it.
 9. Once I've changed my password, neither the old one nor any earlier token gets anyone in.
 10. Only an editor rejects, under their own name, and what's rejected never applies or changes again.
+11. A chapter's glossary and a check name exactly the rendering that a lookup gives for that term and chapter, and the glossary leaves none out.
+12. A check changes nothing, and my unpublished chapter reaches no file or log.
+13. No draft, even my own, makes any difference to a chapter's glossary or to a check.
 
 ## Other rules
 - A scope includes both of its ends. Chapters are whole numbers from 0, for a prologue, to 1,000,000.
@@ -22,9 +25,11 @@
 - Two terms are the same if they differ only in case, spacing, invisible marks of layout such as a soft hyphen, or the way that an accent was typed. The accent itself counts, and so do punctuation, a letter's width, joiners and variation selectors, which makes "Kel'tha" and "Kel’tha" two terms. The name "Will" and the word "will" are one term, unless a team writes "Will (name)".
 - Case follows Unicode's default rules and not the project's language, so "Straße" and "STRASSE" are one term, but the Turkish "Işık" and "IŞIK" are two.
 - With a join code set, it's checked before anything else in the body, and a `code` that isn't text is a wrong one. With none set, `code` is ignored.
+- Guesses at the join code aren't slowed, so it has to be one that can't be guessed.
 - Names aren't verified, so "tam" can be imitated with a Cyrillic "а".
 - A forgotten password can't be reset. The owner can replace that person on the team, though their drafts stay behind. If it's the owner's account, nobody can.
 - A password has at least 8 characters. A token lasts 30 days, and a person's 21st ends the one that they used least recently.
+- A change whose `new_password` is the same as its `old_password` gets 400 `same_password`, whether or not that's the right password, and doesn't count as a guess.
 - A draft is hidden from editors and other translators too.
 - Someone who stops being a translator on a project can't reach their drafts there, and gets them back if they become one again. What they submitted, approved, vetoed or rejected stands.
 - A project can have several people in each role, including co-authors, and any one of them can act alone.
@@ -37,4 +42,8 @@
 - A veto or a rejection ends one entry, and doesn't ban its words. They can be submitted again, and then need a new approval.
 - A revision has to be of the same term as the vetoed or rejected rendering, and any translator can write one.
 - Drafts and renderings are listed in the order of their terms, by code point and ignoring case. A search ignores case and doesn't look in notes.
+- A page of a chapter's glossary goes on after the previous page's last term, so a decision between two pages never lists a term twice. A `from` that means nothing gives the first page, as in a search.
+- A check's texts are measured in code points, as they were sent. A body that's too large for any two such texts, with 64 KiB to spare, also gets 400 and not 413.
+- In a check, a digit is a decimal digit of any script. An apostrophe, a hyphen or a joiner ends a word. A mark of layout doesn't, even if it's a zero-width space.
+- A term or a text that has nothing but marks of layout is never found by a check.
 - The quotas are 1,000 projects for an owner, 1,000 people on a team, 10,000 drafts for a translator on a project, 50,000 renderings on a project and 5,000 of one term. Vetoed and rejected renderings count. Going over gets 409, and a draft that can't be submitted is kept.
