@@ -29,7 +29,7 @@
 - Names aren't verified, so "tam" can be imitated with a Cyrillic "а".
 - A forgotten password can't be reset. The owner can replace that person on the team, though their drafts stay behind. If it's the owner's account, nobody can.
 - A password has at least 8 characters. A token lasts 30 days, and a person's 21st ends the one that they used least recently.
-- A change whose `new_password` is the same as its `old_password` gets 400 `same_password`, whether or not that's the right password, and doesn't count as a guess.
+- A change whose `new_password` is the same as its `old_password` gets 400 `same_password`, whether or not that's the right password, and doesn't count as a guess. As at a login, case counts, and the way that an accent was typed doesn't.
 - A draft is hidden from editors and other translators too.
 - Someone who stops being a translator on a project can't reach their drafts there, and gets them back if they become one again. What they submitted, approved, vetoed or rejected stands.
 - A project can have several people in each role, including co-authors, and any one of them can act alone.

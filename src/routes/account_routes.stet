@@ -2,8 +2,9 @@
 import error
 import json { Json }
 import settings { Given }
+import unicode
 import server/account { Password }
-import server/http { Anyone, NoLimit, Request, Response, SignedIn }
+import server/http { Anyone, Later, NoLimit, Request, Response, SignedIn }
 import server/members
 import server/verbs { Verbs }
 import ../joining { JoinPolicy }
@@ -51,9 +52,25 @@ fn log_out(caller: SignedIn<Text>, request: Request) -> Response {
 
 data PasswordChange is Json { old_password: Password, new_password: Password }
 
+// The same body as plain text, since a Password can't be compared.
+type PasswordTexts { old_password: Text, new_password: Text }
+PasswordTexts is Json
+
+// It's a password's NFC form that's hashed, so retyping an accent doesn't make a new one.
+fn PasswordTexts.are_same(self) -> Bool { unicode.nfc(@old_password) == unicode.nfc(@new_password) }
+
 // server/members slows guesses, ends all of the caller's tokens and adds a new one to the reply.
-fn change_password(caller: SignedIn<Text>, request: Request, change: PasswordChange) -> Response {
-  PasswordChange { old_password, new_password } = change
+fn change_password(
+  caller: SignedIn<Text>,
+  request: Request,
+  texts: Later<PasswordTexts>,
+  change: Later<PasswordChange>,
+) -> Response {
+  PasswordChange { old_password, new_password } = change.read()
+  if texts.read().are_same() {
+    fail error.bad_request("The new password is the same as the old one.", code: "same_password")
+  }
+
   members.new_password(request, caller, old_password, new_password, database, (draft, member) => {
     draft.tx.allow_when_full()  // or a thief could keep their way in by filling the server
     member.to_response()

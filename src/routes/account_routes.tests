@@ -209,11 +209,25 @@ test "a new password ends the old one and every earlier token, and keeps roles a
   })
 }
 
-test "choosing the same password again still ends the earlier tokens" {
+test "a new password that's the same as the old one is refused, and nothing changes" {
   with_server(() => {
     tam = sign_up("tam")
-    expect send_change(tam, "tam password", "tam password").status() == 200
-    expect status_for(tam) == 401
+    for password in ["tam password", "a wrong guess"] {
+      expect is_refusal(send_change(tam, password, password), 400, "same_password")
+    }
+
+    expect status_for(tam) == 200
+    expect send_login("tam", "tam password").status() == 200
+  })
+}
+
+test "a password is the same with its accent retyped, but not in another case" {
+  with_server(() => {
+    (original, retyped) = ("Hüter\u{0}der Burg", "Hu\u{308}ter\u{0}der Burg")
+    tam = anonymous().with_login(send_change(sign_up("tam"), "tam password", original))
+    expect send_login("tam", retyped).status() == 200
+    expect is_refusal(send_change(tam, original, retyped), 400, "same_password")
+    expect send_change(tam, original, original.lower_ascii()).status() == 200
   })
 }
 
