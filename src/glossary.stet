@@ -164,7 +164,30 @@ pub spec fn Glossary.may_revise(self, project_id: Str, term_key: Str, revises: T
 
 // The rendering that applies to a term in a chapter, with its id.
 pub fn Glossary.look_up(self, member: Member, term: Str, chapter: Int) -> (Text, Rendering)? {
-  spec shelf = (member.project_id, words.key(term))
+  claim result == @look_up_key(member, words.key(term), chapter)
+
+  // That function's claims also go by each rendering's own term, wherever in the project it's
+  // stored.
+  claim if @is_well_filed() and result is some((_, answer)) { is_of_term(answer, term) }
+  claim every key: RowKey {
+    if @is_well_filed() and @has_no_ties() and key.0 == member.project_id {
+      if @rows.row(key) is some(other) and is_of_term(other, term) and is_in_force(other, chapter) {
+        result is some((id, answer)) and (key.2 == id or span(answer) < span(other))
+      }
+    }
+  }
+
+  @look_up_key(member, words.key(term), chapter)
+}
+
+// Every route that says which rendering applies asks this, so they can't disagree.
+pub fn Glossary.look_up_key(
+  self,
+  member: Member,
+  term_key: Str,
+  chapter: Int,
+) -> (Text, Rendering)? {
+  spec shelf = (member.project_id, term_key)
 
   // The answer is one of this term's approved renderings, and covers the chapter.
   claim if result is some((id, answer)) {
@@ -180,18 +203,8 @@ pub fn Glossary.look_up(self, member: Member, term: Str, chapter: Int) -> (Text,
     }
   }
 
-  // The same goes by each rendering's own term, wherever in the project it's stored.
-  claim if @is_well_filed() and result is some((_, answer)) { is_of_term(answer, term) }
-  claim every key: RowKey {
-    if @is_well_filed() and @has_no_ties() and key.0 == member.project_id {
-      if @rows.row(key) is some(other) and is_of_term(other, term) and is_in_force(other, chapter) {
-        result is some((id, answer)) and (key.2 == id or span(answer) < span(other))
-      }
-    }
-  }
-
   var best: (Text, Rendering)? = none
-  for row in @rows.all().under((member.project_id, words.key(term))) {
+  for row in @rows.all().under((member.project_id, term_key)) {
     invariant every seen_id: Text {
       key = (shelf.0, shelf.1, seen_id)
       if @rows.row(key) is some(seen) and is_in_force(seen, chapter) {
@@ -223,6 +236,47 @@ pub spec fn is_in_force(rendering: Rendering, chapter: Int) -> Bool {
 
 pub spec fn span(rendering: Rendering) -> Int {
   rendering.proposal.scope.last - rendering.proposal.scope.first
+}
+
+// ## Reading a chapter at a time
+
+// The keys of the terms that have a rendering for this chapter with one of these statuses, in
+// order.
+pub fn Glossary.terms_in(self, member: Member, chapter: Int, statuses: [Status]) -> List<Text> {
+  var terms = List<Text>()
+  for row in @rows.all().under(member.project_id) {
+    is_wanted = row.read(it => statuses.has(it.status()) and it.proposal.scope.covers(chapter))
+    term = row.key().1
+    if is_wanted and terms.last() != term { terms.push(term) }
+  }
+
+  terms
+}
+
+// `total` counts the items on every page.
+pub data ChapterPage { items: List<(Text, Rendering)>, total: Int, next: Text? }
+
+// One page of the renderings that apply in a chapter, in the order of their terms.
+//
+// The cursor is a rendering's id, and the next page begins after its whole term. The store's own
+// cursor would list that term again, if another of its renderings took over between the pages.
+pub fn Glossary.chapter_page(self, member: Member, chapter: Int, paging: Paging) -> ChapterPage {
+  terms = @terms_in(member, chapter, [:approved])
+  start = match @rows.find(it => it.id, (member.project_id, paging.from)) {
+    some((previous, _)) => terms.partition_point(term => term <= previous.1)
+    none => 0
+  }
+
+  end = min(start + paging.limit, terms.size)
+  items = terms[start..end].map(
+    term => @look_up_key(member, term, chapter)
+      else panic("a term with an approved rendering has one that applies")
+  )
+  ChapterPage {
+    items,
+    total: terms.size,
+    next: if end < terms.size { items.last()?.0 } else { none },
+  }
 }
 
 // ## Changing

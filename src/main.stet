@@ -14,6 +14,7 @@ import ./joining { JoinPolicy }
 import ./privacy
 import ./quotas { Quotas }
 import ./routes/account_routes
+import ./routes/chapter_routes
 import ./routes/draft_routes
 import ./routes/project_routes
 import ./routes/rendering_routes
@@ -24,6 +25,7 @@ fn add_routes(edit router: http.Router<Text>) {
   project_routes.add_routes(edit router)
   draft_routes.add_routes(edit router)
   rendering_routes.add_routes(edit router)
+  chapter_routes.add_routes(edit router)
   router.health("/healthz", () => true)
 }
 

@@ -359,7 +359,7 @@ fn Model.compare_list(self, person: Person, query: Str, is_wanted: fn(Entry) -> 
     reply = @client(person).get("{@team.path}/{query}&limit=8&from={cursor}")
     expect reply.status() == 200
     page = json.decode<Listing>(reply.body)
-    if query.starts_with("renderings") { expect page.total == wanted.size }
+    if not query.starts_with("drafts") { expect page.total == wanted.size }
     listed.append(page.drafts + page.renderings)
     cursor = page.next else break
   }
@@ -400,6 +400,13 @@ fn Model.compare(self, edit rng: random.Rng) {
   }
 
   @compare_list(reader, "renderings?q=", entry => entry.is_shared())
+  for chapter in 1..=5 {
+    @compare_list(
+      reader,
+      "glossary?chapter={chapter}",
+      entry => @applies(entry.wording.term, chapter)?.id == entry.id,
+    )
+  }
 
   needle = one_of(edit rng, Needle.all)
   term = one_of<Term?>(edit rng, [none, Term.ash, Term.eowyn])

@@ -10,6 +10,7 @@ import server/saved_state { Tx }
 import ./paging { Paging }
 import ./proposal { Proposal }
 import ./quotas { Quotas }
+import ./routes/chapter_routes
 import ./routes/draft_routes
 import ./routes/project_routes
 import ./routes/rendering_routes
@@ -21,7 +22,7 @@ import ./state { State }
 pub data Asker { caller: SignedIn<Text>, tx: Tx, project: Text } where caller.id == tx.user_id
 
 // Each case has its route's other inputs, where a text is an id. One proof can't take in all of the
-// routes, so they're in three groups.
+// routes, so they're in four groups.
 pub type ProjectCall =
   | create(project_routes.NewProject)
   | list(Paging)
@@ -37,6 +38,8 @@ pub type RenderingCall =
   | approve(Text)
   | veto(Text, rendering_routes.Objection)
   | reject(Text, rendering_routes.Objection)
+
+pub type ChapterCall = | list_glossary(chapter_routes.InChapter, Paging)
 
 pub type DraftCall =
   | create(Text, Proposal, Quotas)
@@ -71,6 +74,14 @@ fn RenderingCall.answer(self, edit state: State, asker: Asker) -> Response {
     // allow(lost-edit): each run needs a Tx of its own, and neither is saved.
     :veto(id, why) => rendering_routes.answer_veto(edit state, edit tx, project, id, why)
     :reject(id, why) => rendering_routes.answer_reject(edit state, edit tx, project, id, why)
+  }
+}
+
+fn ChapterCall.answer(self, state: State, asker: Asker) -> Response {
+  Asker { caller, project, .. } = asker
+  match self {
+    :list_glossary(asked, paging) =>
+      ok(chapter_routes.answer_glossary(state, caller, project, asked, paging))
   }
 }
 
@@ -145,6 +156,19 @@ pub fn rendering_routes_ignore_drafts(
   claim result
 
   cannot_tell_apart(edit one, edit other, state => call.answer(edit state, asker))
+}
+
+// This is so for anyone who asks, including the translator whose drafts they are.
+pub fn chapter_routes_ignore_drafts(
+  edit one: State,
+  edit other: State,
+  asker: Asker,
+  call: ChapterCall,
+) -> ProofOnly<Bool> fails nothing {
+  proved require differ_only_in_drafts(one, other)
+  claim result
+
+  cannot_tell_apart(edit one, edit other, state => call.answer(state, asker))
 }
 
 // An author, an editor or an outsider changes nothing, and gets a refusal that can be worked out
@@ -298,6 +322,17 @@ pub fn rendering_routes_turn_outsiders_away(
   claim result
 
   is_turned_away(edit state, it => call.answer(edit it, asker))
+}
+
+pub fn chapter_routes_turn_outsiders_away(
+  edit state: State,
+  asker: Asker,
+  call: ChapterCall,
+) -> ProofOnly<Bool> fails nothing {
+  proved require state.projects.role_of(asker.project, asker.caller.id) is none
+  claim result
+
+  is_turned_away(edit state, it => call.answer(it, asker))
 }
 
 pub fn draft_routes_turn_outsiders_away(
