@@ -1,6 +1,6 @@
 // A glossary service for a book's translators. routes/ has the HTTP API, and state.stet has the
-// stored data and the rules on every change. privacy.stet is imported so that it's proved.
-// NOTES.md lists what must always hold.
+// stored data and the rules on every change. agreement.stet and privacy.stet are imported so that
+// they're proved. NOTES.md lists what must always hold.
 
 import cores
 import settings
@@ -10,6 +10,7 @@ import server/config
 import server/http
 import server/members
 import server/saved_state
+import ./agreement
 import ./joining { JoinPolicy }
 import ./privacy
 import ./quotas { Quotas }
