@@ -1,0 +1,106 @@
+import random
+
+// What's found, as in "keep 1, warden 2".
+fn finds(text: Str, phrases: [Str]) -> Text {
+  count_in(text, phrases.map(phrase => words.key(phrase)))
+    .map((phrase, count) => "{phrase} {count}")
+    .join(", ")
+}
+
+test "phrases are found whatever their case, spacing, marks of layout or typing of accents" {
+  expect finds(each("GREY\nWARDEN", "grey\t \r\nwar\u{ad}den", "(Grey\u{a0}Warden)"), [
+    "Grey Warden",
+  ]) == "grey warden 1"
+  expect finds("Wa\u{308}ch\u{ad}ter, Wachter, SALZSTRASSE", ["Wächter", "Salzstraße"])
+    == "salzstrasse 1, wächter 1"
+  expect finds("cafe\u{301}", ["cafe"]) == ""
+}
+
+test "phrases can't begin inside a word, and can leave two of its characters" {
+  expect finds(each("housekeep", "2keep", "٢keep", "x\u{301}keep", "keepsake", "keep123"), ["keep"])
+    == ""
+  expect finds(each("house-keep", "keep's", "keeps", "keeper", "keep12", "keeper番人", "😀keep"), [
+    "keep",
+  ]) == "keep 1"
+
+  // They're counted with case folded and accents composed.
+  expect finds(each("keepß", "keepe\u{301}e\u{301}"), ["keep"]) == "keep 1"
+  expect finds(each("keepeß", "keepex\u{301}"), ["keep"]) == ""
+}
+
+test "phrases are found anywhere in Han, Hiragana, Katakana or Thai" {
+  around = each("灰色狼", "ひらがな", "カタカナ", "マスター", "ผู้คุม", "ที่")
+  expect finds("{around}Warden{around}番人{around}", ["番人", "Warden"]) == "warden 1, 番人 1"
+  expect finds("파수꾼에게 대파수꾼 파수꾼에게서", ["파수꾼"]) == "파수꾼 1"
+}
+
+test "of phrases that overlap, the first is taken, and then the longest that may end there" {
+  expect finds("Grey Warden, Warden, Grey", ["Warden", "Grey", "Grey Warden"])
+    == "grey 1, grey warden 1, warden 1"
+  expect finds("Grey Wardenship", ["Grey", "Grey Warden"]) == "grey 1"
+  expect finds("Salt Road Warden", ["Salt Road", "Road Warden"]) == "salt road 1"
+  expect finds("aaa", ["a"]) == "a 1"
+}
+
+test "phrases may be repeated or empty, and the text may be empty" {
+  expect finds("a keep", ["\u{ad}", "Keep", "keep"]) == "keep 1"
+  expect finds(each("", " \n", "\u{ad}"), ["\u{ad}", "keep"]) == "" and finds("keep", []) == ""
+}
+
+// ## A plain version
+
+// Each of these is its own key, in any order. Only those in the first run together into words.
+const word_chars = "aaäb1\u{20dd}"
+const other_chars = "  -番番畫ที😀"
+
+fn is_word_char(text: [Char], at: Int) -> Bool {
+  text.get(at) is some(c) and word_chars.chars.has(c)
+}
+
+// How many of a word's characters are left at a place, or 0 if that isn't inside a word.
+fn left_of_word(text: [Char], at: Int) -> Int {
+  var left = 0
+  while is_word_char(text, at - 1) and is_word_char(text, at + left) { left += 1 }
+  left
+}
+
+fn plain_count_in(prose: Str, phrases: [Text]) -> Map<Text, Int> {
+  text = prose.char_list()
+  var found = Map<Text, Int>(), at = 0
+  while at < text.size {
+    matches = phrases.filter(phrase => {
+      wanted = phrase.char_list()
+      not wanted.is_empty()
+        and text[at..].first_items(wanted.size) == wanted
+        and left_of_word(text, at) == 0
+        and left_of_word(text, at + wanted.size) <= 2
+    })
+
+    if matches.max_by(phrase => phrase.char_count()) is some(longest) {
+      found.increment(longest)
+      at += longest.char_count()
+    } else {
+      at += 1
+    }
+  }
+
+  found
+}
+
+fn random_text(edit rng: random.Rng, alphabet: [Char], longest: Int) -> Text {
+  var text = ""
+  for _ in 0..=rng.below(longest) { text.push_char(alphabet[rng.below(alphabet.size)]) }
+  text.words().list().join(" ")
+}
+
+test "phrases are counted as a plain search counts them" (seed: u32) {
+  var rng = random.new(seed), chars = (word_chars + other_chars).char_list()
+  for size in 2..=chars.size {
+    rng.shuffle(edit chars)
+    var phrases = List<Text>()
+    for _ in 0..rng.below(30) { phrases.push(random_text(edit rng, chars[..size], 5)) }
+    text = random_text(edit rng, chars[..size], 60)
+    found = count_in(text, phrases)
+    expect found == plain_count_in(text, phrases) and found.keys().is_sorted()
+  }
+}
