@@ -240,6 +240,18 @@ pub spec fn span(rendering: Rendering) -> Int {
 
 // ## Reading a chapter at a time
 
+// Makes an item from each of a term's renderings and its id, in the order of a search.
+pub fn Glossary.map_term<T: Owned>(
+  self,
+  member: Member,
+  term_key: Str,
+  to_item: fn(Str, Rendering) -> T,
+) -> List<T> {
+  @rows.all()
+    .under((member.project_id, term_key))
+    .map(row => row.read(it => to_item(row.key().2, it)))
+}
+
 // The keys of the terms that have a rendering for this chapter with one of these statuses, in
 // order.
 pub fn Glossary.terms_in(self, member: Member, chapter: Int, statuses: [Status]) -> List<Text> {

@@ -25,6 +25,8 @@ fn set_up_customer(name: Str) -> Customer {
   _ = team.submit("{name} mist", "{name} Schleier", 3, 4)  // This ties with the next.
   _ = team.approved("{name} mist", "{name} Dunst", 2, 3)
   expect team.editor.get("{team.path}/lookup?term={name}+mist&chapter=2").status() == 200
+  expect team.editor.get("{team.path}/glossary?chapter=2").int_at("total") == 1
+  expect team.check(2, "{name} mist", "{name} Nebel").text_at("terms.0.verdict") == "differs"
   Customer {
     people: [team.editor, team.translator, team.author],
     refused: [

@@ -39,7 +39,9 @@ pub type RenderingCall =
   | veto(Text, rendering_routes.Objection)
   | reject(Text, rendering_routes.Objection)
 
-pub type ChapterCall = | list_glossary(chapter_routes.InChapter, Paging)
+pub type ChapterCall =
+  | list_glossary(chapter_routes.InChapter, Paging)
+  | check_translation(chapter_routes.Manuscript)
 
 pub type DraftCall =
   | create(Text, Proposal, Quotas)
@@ -82,6 +84,7 @@ fn ChapterCall.answer(self, state: State, asker: Asker) -> Response {
   match self {
     :list_glossary(asked, paging) =>
       ok(chapter_routes.answer_glossary(state, caller, project, asked, paging))
+    :check_translation(sent) => ok(chapter_routes.answer_check(state, caller, project, sent))
   }
 }
 

@@ -46,6 +46,11 @@ data RenderingV1 {
 
 pub RenderingV1 is store.Row
 
+// The `words.key` of its text.
+pub fn Rendering.text_key(self) -> Text {
+  @search_text.cut('\n').1 else panic("a search text has two lines")
+}
+
 pub type Status = submitted | approved | vetoed | rejected
 
 pub fn Rendering.status(self) -> Status {

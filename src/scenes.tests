@@ -86,3 +86,12 @@ pub fn Team.applies(self, term: Str, chapter: Int) -> Text? {
 
 pub fn Team.veto(self, rendering: Str) -> Reply { @author.post("{rendering}/veto", `{}`) }
 pub fn Team.reject(self, rendering: Str) -> Reply { @editor.post("{rendering}/reject", `{}`) }
+
+pub fn manuscript(chapter: Int, source: Str, translation: Str? = none) -> Text {
+  body = json.object().put("chapter", chapter).put("source", source)
+  if translation is some(text) { body.put("translation", text).finish() } else { body.finish() }
+}
+
+pub fn Team.check(self, chapter: Int, source: Str, translation: Str? = none) -> Reply {
+  @translator.post("{@path}/check", manuscript(chapter, source, translation))
+}

@@ -10,6 +10,12 @@ pub type Note = Text where it.char_count() <= 2_000, "can have up to 2,000 chara
 // What to search for. A blank one finds everything.
 pub type SearchText = Text where it.char_count() <= 200, "can have up to 200 characters"
 
+pub const max_chapter_chars = 100_000
+
+// A chapter's source, or its translation.
+pub type ChapterText = Text
+  where it.char_count() <= max_chapter_chars, "can have up to 100,000 characters"
+
 fn is_phrase(text: Str) -> Bool {
   text.char_count() <= 200
     and not unicode.trim(text).is_empty()

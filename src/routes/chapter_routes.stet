@@ -1,13 +1,25 @@
 // What everyone on a project can ask about a whole chapter.
+import json { Json }
 import server/http { Request, SignedIn }
 import server/verbs { Verbs }
+import ../checking { Finding }
 import ../paging { Paging }
 import ../scope { Chapter }
 import ../state { State, database }
+import ../words { ChapterText }
 import ./rendering_routes { RenderingPage, rendering_reply }
+
+// JSON can spell a character in 12 bytes, as a pair of escapes. The rest of a check's body gets as
+// much room as any other route's has.
+const max_check_bytes = 2 * words.max_chapter_chars * 12 + 65_536
 
 pub fn add_routes(edit router: http.Router<Text>) {
   router.read("GET /projects/:project/glossary", list_glossary)
+
+  // This is a POST only for its body. As a `read`, it can't save anything, even its reply.
+  router.with(http.Options { max_body: max_check_bytes, sensitive: true }, group => {
+    group.read("POST /projects/:project/check", check_translation)
+  })
 }
 
 pub data InChapter is http.Query { chapter: Chapter }
@@ -34,5 +46,32 @@ pub fn answer_glossary(
     renderings: page.items.map(((id, rendering)) => rendering_reply(id, rendering)),
     total: page.total,
     next: page.next,
+  }
+}
+
+// The texts are unpublished, so they mustn't be saved or logged.
+pub type Manuscript { pub chapter: Chapter, source: ChapterText, translation: ChapterText = "" }
+pub Manuscript is Json
+
+pub data Report is Json { terms: List<Finding> }
+
+fn check_translation(
+  caller: SignedIn<Text>,
+  request: Request,
+  project: Str,
+  sent: Manuscript,
+) -> Report {
+  database.read(request, state => answer_check(state, caller, project, sent))
+}
+
+pub fn answer_check(
+  state: State,
+  caller: SignedIn<Text>,
+  project: Str,
+  sent: Manuscript,
+) -> Report {
+  member = state.projects.reader(caller, project)
+  Report {
+    terms: checking.findings(state.glossary, member, sent.chapter, sent.source, sent.translation),
   }
 }

@@ -1,5 +1,5 @@
 import server/scenarios { Reply }
-import ../scenes { Team, is_refusal, sign_up, with_server }
+import ../scenes { Team, is_refusal, manuscript, sign_up, with_server }
 
 with scenarios
 
@@ -89,4 +89,173 @@ test "a chapter's glossary needs a chapter, and is the same for the whole team a
 
     expect is_refusal(sign_up("mal").get(path), 404, "not_found")
   })
+}
+
+// ## The check
+
+fn usage_at(report: Reply, path: Str) -> Text {
+  "{report.text_at("{path}.text")} {report.int_at("{path}.count")}"
+}
+
+// A line for each term, as in "Warden 1 refused: Hüter 0, Wärter 1", where what applies is first.
+fn lines_of(report: Reply) -> List<Text> {
+  List.filled_by(report.int_at("terms.size"), i => {
+    at = "terms.{i}"
+    var line = "{report.text_at("{at}.term")} {report.int_at("{at}.count")} "
+    line.add("{report.text_at("{at}.verdict")}: ")
+    line.add(
+      if report.json_at("{at}.applies") == "null" {
+        "none"
+      } else {
+        usage_at(report, "{at}.applies")
+      }
+    )
+    for other in 0..report.int_at("{at}.others.size") {
+      line.add(", {usage_at(report, "{at}.others.{other}")}")
+    }
+
+    line
+  })
+}
+
+const passage = "The GREY\nWARDEN left the Keep. Ash lay on the Salt Road, "
+  + "where two Wardens met the Warden's housekeeper with a keepsake."
+
+test "a check finds the chapter's terms in the source, but none that's drafted or rejected" {
+  with_server(() => {
+    team = Book.new().team
+    report = team.check(3, passage)
+    expect lines_of(report) == [
+      "Grey Warden 1 missing: Grauer Hüter 0",
+      "Keep 1 missing: Burg 0",
+      "Salt Road 1 unsettled: none",
+      "Warden 2 missing: Hüter 0",
+    ]
+    for member in [team.editor, team.author] {
+      expect member.post("{team.path}/check", manuscript(3, passage)).body == report.body
+    }
+
+    expect lines_of(team.check(31, passage))
+      == ["Keep 1 missing: Burg 0", "Salt Road 1 unsettled: none", "Warden 3 missing: Hüter 0"]
+  })
+}
+
+test "a check finds those terms' renderings in the translation" {
+  with_server(() => {
+    team = Book.new().team
+    translation =
+      "Grauer Hüter, verlass die Burg! Auf der SALZSTRASSE nach Burgund wartet des Hüters Magd."
+    report = team.check(3, passage, translation)
+    expect lines_of(report) == [
+      "Grey Warden 1 ok: Grauer Hüter 1",
+      "Keep 1 ok: Burg 1",
+      "Salt Road 1 unsettled: none, Salzstraße 1",
+      "Warden 2 ok: Hüter 1",
+    ]
+
+    id = team.editor.get("{team.path}/renderings?status=submitted").text_at("renderings.0.id")
+    usage =
+      `{"id":"ID","text":"Salzstraße","status":"submitted","scope":{"first":1,"last":40},"count":1}`
+    expect report.json_at("terms.2.others.0") == usage.replace("ID", id)
+  })
+}
+
+fn warden_in(team: Team, chapter: Int, translation: Str) -> Text {
+  lines_of(team.check(chapter, "The Warden slept.", translation))
+    .join("\n")
+    .trim_prefix("Warden 1 ")
+}
+
+test "a check's verdict goes by the chapter, and follows a veto" {
+  with_server(() => {
+    Book { team, feminine } = Book.new()
+    expect warden_in(team, 3, "Der Hüter schlief.") == "ok: Hüter 1"
+    expect warden_in(team, 3, "Der Torhüter schlief.") == "missing: Hüter 0"
+    expect warden_in(team, 3, "Die Hüterin schlief.") == "differs: Hüter 0, Hüterin 1"
+    expect warden_in(team, 3, "Der Wärter, des Hüters Freund") == "refused: Hüter 1, Wärter 1"
+    expect warden_in(team, 13, "Die Hüterin schlief.") == "ok: Hüterin 1"
+    expect warden_in(team, 13, "Der Hüter schlief.") == "differs: Hüterin 0, Hüter 1"
+
+    expect team.veto(feminine).status() == 200
+    expect warden_in(team, 13, "Die Hüterin schlief.") == "refused: Hüter 0, Hüterin 1"
+    expect warden_in(team, 13, "Der Hüter schlief.") == "ok: Hüter 1"
+    expect texts_in(glossary_of(team, "chapter=13")) == ["Grauer Hüter", "Burg", "Hüter"]
+  })
+}
+
+test "a check holds no text against a term if it applies to any term that was found" {
+  with_server(() => {
+    (team, translation) = (Book.new().team, "Der Hüter rief den Wärter.")
+    _ = team.approved("Jailer", "Wärter", 1, 40)
+    expect lines_of(team.check(3, "The Warden called the Jailer.", translation))
+      == ["Jailer 1 ok: Wärter 1", "Warden 1 ok: Hüter 1"]
+    expect lines_of(team.check(3, "The Warden called.", translation))
+      == ["Warden 1 refused: Hüter 1, Wärter 1"]
+
+    _ = team.approved("Warden", "wärter", 3, 3)
+    expect warden_in(team, 3, "Der Wärter schlief.") == "ok: wärter 1"
+    both = texts_in(team.editor.get("{team.path}/renderings?term=warden&q=w%C3%A4rter"))
+    expect warden_in(team, 4, "Der Wärter schlief.") == "refused: Hüter 0, {both[0]} 1, {both[1]} 1"
+  })
+}
+
+test "a check refuses a rejected word even if none applies, and spells the term as a search does" {
+  with_server(() => {
+    team = Team.new()
+    _ = team.veto(team.submit("MIST", "Dunst", 1, 9))
+    _ = team.reject(team.submit("mist", "Nebel", 20, 29))
+    first = team.editor.get("{team.path}/renderings?term=mist").text_at("renderings.0.term")
+    expect lines_of(team.check(3, "Mist", "Nebel")) == ["{first} 1 refused: none, Nebel 1"]
+    expect lines_of(team.check(20, "Mist", "Nebel")).is_empty()
+
+    _ = team.approved("MiSt", "Schleier", 1, 9)
+    expect lines_of(team.check(3, "Mist", "Schleier")) == ["MiSt 1 ok: Schleier 1"]
+  })
+}
+
+test "a check reads a source that has no spaces, and a translation however it was typed" {
+  with_server(() => {
+    (team, source) = (Book.new().team, "灰の番人は眠り続けた。")
+    _ = team.approved("番人", "Wächter", 1, 40)
+    for translation in ["den Wächtern", "Wa\u{308}ch\u{ad}ter"] {
+      expect lines_of(team.check(3, source, translation)) == ["番人 1 ok: Wächter 1"]
+    }
+
+    expect lines_of(team.check(3, source, "die Wächterschaft")) == ["番人 1 missing: Wächter 0"]
+  })
+}
+
+test "a check needs a chapter and a source, and is only for the team" {
+  with_server(() => {
+    team = Book.new().team
+    for body in [`{"source":"Keep"}`, `{"chapter":3}`, manuscript(-1, "Keep")] {
+      expect team.author.post("{team.path}/check", body).status() == 400
+    }
+
+    expect team.check(3, "").body == `{"terms":[]}`
+    expect is_refusal(
+      sign_up("mal").post("{team.path}/check", manuscript(3, "Keep")),
+      404,
+      "not_found",
+    )
+  })
+}
+
+test "a check takes texts of 100,000 characters however they're spelled, and other routes don't" {
+  with_server(() => {
+    team = Book.new().team
+    (wardens, faces) = ("A Warden. ".repeat(10_000), "😀".repeat(100_000))
+    expect lines_of(check_escaped(team, wardens, faces)) == ["Warden 10000 missing: Hüter 0"]
+    expect check_escaped(team, faces, faces).status() == 200
+    expect check_escaped(team, "{wardens}.", faces).status() == 400
+    expect check_escaped(team, wardens, "{faces}😀").status() == 400
+
+    draft = scenes.proposal("Ash", "Asche", 1, 40).pad_end(70_000)
+    expect team.translator.post("{team.path}/drafts", draft).status() == 413
+  })
+}
+
+fn check_escaped(team: Team, source: Str, translation: Str) -> Reply {
+  body = manuscript(3, source, translation).replace("😀", `\ud83d\ude00`)
+  team.translator.post("{team.path}/check", body)
 }
