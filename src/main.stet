@@ -58,7 +58,7 @@ pub fn serve(quotas: Quotas) {
         port,
         http_config,
         sign_in,
-        http.coded_errors,
+        chapter_routes.error_reply,
         add_routes,
         store: database.upkeep(),
       )

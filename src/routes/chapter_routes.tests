@@ -1,4 +1,4 @@
-import server/scenarios { Reply }
+import server/scenarios { Reply, anonymous }
 import ../scenes { Team, is_refusal, manuscript, sign_up, with_server }
 
 with scenarios
@@ -252,6 +252,16 @@ test "a check takes texts of 100,000 characters however they're spelled, and oth
 
     draft = scenes.proposal("Ash", "Asche", 1, 40).pad_end(70_000)
     expect team.translator.post("{team.path}/drafts", draft).status() == 413
+  })
+}
+
+test "a check's text that's far too long gets the same refusal as one that's just too long" {
+  with_server(() => {
+    team = Team.new()
+    text = "a".repeat(each(100_001, 3_000_000))
+    expect is_refusal(team.check(3, text), 400, "bad_request")
+    expect is_refusal(team.check(3, "", text), 400, "bad_request")
+    expect anonymous().post("{team.path}/check", manuscript(3, text)).status() == 401
   })
 }
 
