@@ -1,3 +1,4 @@
+import tasks
 import server/scenarios { Reply, anonymous }
 import ../scenes { Team, is_refusal, manuscript, sign_up, with_server }
 
@@ -268,4 +269,73 @@ test "a check's text that's far too long gets the same refusal as one that's jus
 fn check_escaped(team: Team, source: Str, translation: Str) -> Reply {
   body = manuscript(3, source, translation).replace("😀", `\ud83d\ude00`)
   team.translator.post("{team.path}/check", body)
+}
+
+// ## What neither route may do
+
+test "a check changes nothing, and its texts reach no log or file, even if it's refused" {
+  with_server(() => {
+    (team, outsider, secret) = (Book.new().team, sign_up("mal"), "spoiler")
+    (since, rows) = (scenarios.checkpoint(), scenarios.stored_rows())
+    (path, body) = ("{team.path}/check", manuscript(3, "A Warden's {secret}", "Ein {secret}"))
+    replies = [
+      team.translator.post(path, body),
+      team.translator.with_header("idempotency-key", "k").post(path, body),
+      anonymous().post(path, body),
+      outsider.post(path, body),
+      team.check(3, "{secret} ".repeat(20_000)),
+      team.check(3, "", "{secret} ".repeat(400_000)),
+    ]
+    expect replies.map(reply => reply.status()) == [200, 200, 401, 404, 400, 400]
+
+    // A client that doesn't escape its text can put it anywhere in the JSON.
+    for broken in [
+      `{"chapter":3,"source":"He said "TEXT" twice."}`,
+      `{"chapter":3,"source":"He said ","TEXT":" twice."}`,
+      `{"chapter":3,"source":"","TEXT":"","TEXT":""}`,
+      `{"chapter":3,"source":"TEXT\ud83d"}`,
+      `{"chapter":"TEXT","source":["TEXT"]}`,
+      `TEXT`,
+    ] {
+      expect team.translator.post(path, broken.replace("TEXT", secret)).status() == 400
+    }
+
+    scenarios.wait(10s)
+    expect since.was_logged("/check") and since.places_reached(secret).is_empty()
+    expect scenarios.count_writes_containing("Salzstraße") > 0
+    expect scenarios.count_writes_containing(secret) == 0
+    expect scenarios.stored_rows() == rows
+  })
+}
+
+test "my own drafts make no difference to a chapter's glossary or to a check" {
+  with_server(() => {
+    team = Book.new().team
+    translation = "Der Vogt verließ die Zinne im Nebel."
+    (page, report) = (glossary_of(team, "chapter=3"), team.check(3, passage, translation))
+    for (term, text) in [("Warden", "Vogt"), ("the Keep", "die Zinne"), ("housekeeper", "Nebel")] {
+      _ = team.draft(term, text, 3, 3)
+    }
+
+    expect glossary_of(team, "chapter=3").body == page.body
+    expect team.check(3, passage, translation).body == report.body
+  })
+}
+
+test "a check or a chapter's glossary that races with a veto sees all of it or none" {
+  with_server(() => {
+    Book { team, feminine } = Book.new()
+    (vetoed, line, page) = simulate(only: [], () => {
+      tasks.all(
+        () => team.veto(feminine),
+        () => warden_in(team, 13, "Die Hüterin schlief."),
+        () => glossary_of(team, "chapter=13"),
+      )
+    })
+
+    expect vetoed.status() == 200
+    expect line is "ok: Hüterin 1" | "refused: Hüter 0, Hüterin 1"
+    expect texts_in(page) is ["Grauer Hüter", "Burg", "Hüterin" | "Hüter"]
+    expect page.int_at("total") == 3
+  })
 }
