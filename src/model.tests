@@ -3,7 +3,7 @@
 import json { Json }
 import random
 import server/scenarios { TestClient, kill, power_loss, start }
-import ./scenes { Team, is_refusal, proposal, sign_up, with_server }
+import ./scenes { Team, is_refusal, manuscript, proposal, sign_up, with_server }
 
 with scenarios
 
@@ -382,7 +382,78 @@ fn Needle.is_in(self, wording: Wording) -> Bool {
   (@term is none or @term == wording.term) and (@word is none or @word == wording.word)
 }
 
-// Every lookup and list is compared, and one search of each kind.
+data Usage { id: Text, text: Text, status: Text, scope: Chapters, count: Int }
+data Finding { term: Text, count: Int, applies: Usage?, others: List<Usage>, verdict: Text }
+data Report is Json { terms: List<Finding> }
+
+fn Item.usage(self, translation: [Word]) -> Usage {
+  count = translation.count(word => word.text == @text)
+  Usage { id: @id, text: @text, status: @status else "", scope: @scope, count }
+}
+
+table verdict(is_refused: Bool, applies: Bool, has_others: Bool, is_used: Bool) -> Str {
+  true | _     | _    | _     => "refused"
+  _    | false | _    | _     => "unsettled"
+  _    | _     | true | _     => "differs"
+  _    | _     | _    | false => "missing"
+  _    | _     | _    | _     => "ok"
+}
+
+// A term's renderings, in the order that the server's search has them.
+fn Model.searched(self, term: Term) -> List<Item> {
+  reply = @team.editor.get("{@team.path}/renderings?limit=200")
+  json.decode<Listing>(reply.body).renderings.filter_map(listed => {
+    @entries.first_where(it => it.id == listed.id and it.wording.term == term)?.item()
+  })
+}
+
+fn Model.findings(self, chapter: Int, source: [Term], translation: [Word]) -> List<Finding> {
+  found = Term.all.filter(term => {
+    source.has(term) and @entries.any(it => {
+      it.wording.term == term
+        and it.stage is :submitted | :approved | :vetoed
+        and it.wording.chapters().has(chapter)
+    })
+  })
+
+  right_texts = found.filter_map(term => @applies(term, chapter)?.text)
+  found.map(term => {
+    (renderings, applying) = (@searched(term), @applies(term, chapter))
+    applies = applying.map(it => it.usage(translation))
+    others = renderings
+      .map(it => it.usage(translation))
+      .filter(it => it.count > 0 and not right_texts.has(it.text))
+    is_refused = others.any(it => it.status is "vetoed" | "rejected")
+    Finding {
+      term: applying?.term else renderings[0].term,
+      count: source.count(it => it == term),
+      applies,
+      others,
+      verdict: verdict(is_refused, applies is not none, not others.is_empty(), applies?.count != 0),
+    }
+  })
+}
+
+// Checks a chapter that has a few terms, against a translation that has a few words.
+fn Model.compare_check(self, person: Person, chapter: Int, edit rng: random.Rng) {
+  var terms = List<Term>(), words = List<Word>(), source = "", translation = ""
+  for _ in 0..rng.below(4) {
+    term = one_of(edit rng, Term.all)
+    terms.push(term)
+    source.add("{spelled(term, one_of(edit rng, Spelling.all))}, and\n")
+  }
+
+  for _ in 0..rng.below(4) {
+    word = one_of(edit rng, Word.all)
+    words.push(word)
+    translation.add("{word.text}{one_of<Str>(edit rng, ["", "s", "en"])} und ")
+  }
+
+  reply = @client(person).post("{@team.path}/check", manuscript(chapter, source, translation))
+  expect json.decode<Report>(reply.body).terms == @findings(chapter, terms, words)
+}
+
+// Every lookup and list is compared, a check of each chapter, and one search of each kind.
 fn Model.compare(self, edit rng: random.Rng) {
   reader = one_of(edit rng, Person.all.filter(person => @roles[Int(person)] is not none))
   for term in Term.all {
@@ -406,6 +477,7 @@ fn Model.compare(self, edit rng: random.Rng) {
       "glossary?chapter={chapter}",
       entry => @applies(entry.wording.term, chapter)?.id == entry.id,
     )
+    @compare_check(reader, chapter, edit rng)
   }
 
   needle = one_of(edit rng, Needle.all)
