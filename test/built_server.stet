@@ -2,10 +2,14 @@
 import exec
 import json { Json }
 import settings
+import tasks
 import web
+
+const workers = 25
 
 data Joined is Json { token: Text }
 pub data Saved is Json { id: Text }
+pub data Matches is Json { total: Int }
 
 // Starts the server, and waits until it says that it's ready.
 pub fn start(variables: [exec.EnvVar] = []) -> exec.Child {
@@ -28,4 +32,49 @@ pub fn sign_up(name: Str) -> web.Client {
   login = json.object().put("name", name).put("password", "a long password").finish()
   client.auth = web.bearer_from_secret(client.post_json<Joined>("/join", login).token, url)
   client
+}
+
+// Has several tasks share the numbers below `count`, and returns the ids in that order.
+pub fn make_many<E>(count: Int, make: concurrent fn(Int) -> Text fails E) -> List<Text> {
+  share = count / workers
+  shares = tasks.map_index(workers, worker => {
+    var own = List<Text>()
+    for i in 0..share { own.push(make(worker * share + i)) }
+    own
+  })
+
+  shares.flat_map(own => own)
+}
+
+pub fn timed<T: Owned, E>(what: Str, work: fn() -> T fails E) -> T fails E {
+  began = Clock.monotonic()
+  outcome = work()
+  Console.print("{what}: {Clock.monotonic() - began}")
+  outcome
+}
+
+pub data Finding { count: Int, others: List<Saved>, verdict: Text }
+data Report is Json { terms: List<Finding> }
+
+// Checks a translation, which has to take under 3 seconds.
+pub fn timed_check(
+  client: web.Client,
+  project: Str,
+  chapter: Int,
+  source: Str,
+  translation: Str,
+) -> List<Finding> {
+  body = json.object().put("chapter", chapter).put("source", source).put("translation", translation)
+  request = web.Request {
+    method: "POST",
+    body: :bytes("application/json", body.finish()),
+    max_body: 64 << 20,
+  }
+
+  began = Clock.monotonic()
+  reply = client.request("/projects/{project}/check", request)
+  took = Clock.monotonic() - began
+  Console.print("check: {took}")
+  if took >= 3s { panic("the check was too slow") }
+  json.decode<Report>(reply.body).terms
 }

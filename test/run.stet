@@ -1,27 +1,24 @@
 // Tries the built server, with real sockets and files. It fills a glossary and each of its terms to
 // their limits, with the longest words and notes, which is the slowest case for every route.
 import exec
-import json { Json }
-import tasks
+import json
 import unix
 import web
-import ./built_server { Saved, sign_up, start }
+import ./built_server { Matches, Saved, make_many, sign_up, start, timed, timed_check }
 
 const glossary_limit = 50_000
 const term_limit = 5_000
 const draft_limit = 10_000
-const workers = 25
 const last_chapter = 1_000_000
 
-data Matches is Json { total: Int }
-
 fn term_of(n: Int) -> Text { "É".repeat(198) + (n / term_limit).zero_pad(2) }
+fn text_of(n: Int) -> Text { "Ü".repeat(195) + n.zero_pad(5) }
 
 // Rendering number n covers the chapters from n on, so each is narrower than the one before.
 fn draft(translator: web.Client, project: Str, n: Int) -> Text {
   body = json.object()
     .put("term", term_of(n))
-    .put("text", "Ü".repeat(195) + n.zero_pad(5))
+    .put("text", text_of(n))
     .put("note", "𝄞".repeat(2_000))
     .object("scope", json.object().put("first", n).put("last", last_chapter))
   translator.post_json<Saved>("/projects/{project}/drafts", body.finish()).id
@@ -30,25 +27,6 @@ fn draft(translator: web.Client, project: Str, n: Int) -> Text {
 fn submit(translator: web.Client, project: Str, n: Int) -> Text {
   id = draft(translator, project, n)
   translator.post_json<Saved>("/projects/{project}/drafts/{id}/submit", `{}`).id
-}
-
-// Has several tasks share the numbers below `count`, and returns the ids in that order.
-fn make_many<E>(count: Int, make: concurrent fn(Int) -> Text fails E) -> List<Text> {
-  share = count / workers
-  shares = tasks.map_index(workers, worker => {
-    var own = List<Text>()
-    for i in 0..share { own.push(make(worker * share + i)) }
-    own
-  })
-
-  shares.flat_map(own => own)
-}
-
-fn timed<T: Owned, E>(what: Str, work: fn() -> T fails E) -> T fails E {
-  began = Clock.monotonic()
-  outcome = work()
-  Console.print("{what}: {Clock.monotonic() - began}")
-  outcome
 }
 
 fn main() {
@@ -90,6 +68,19 @@ fn main() {
   look_up: Url = "/projects/{project}/lookup?term={term_of(0)}&chapter={last_chapter}"
   if timed("look up", () => author.get_json<Saved>(look_up)).id != narrowest {
     panic("the narrowest doesn't apply")
+  }
+
+  glossary: Url = "/projects/{project}/glossary?chapter={last_chapter}"
+  if timed("glossary", () => author.get_json<Matches>(glossary)).total != 1 {
+    panic("the chapter's glossary has the wrong terms")
+  }
+
+  // The source has every term, and the translation has every hundredth text that it has room for.
+  source = List.filled_by(497, i => term_of(i % 10 * term_limit)).join(" ")
+  translation = List.filled_by(497, i => text_of(i * 100)).join(" ")
+  findings = timed_check(author, project, last_chapter, source, translation)
+  if findings.sum(it => it.count) != 497 or findings.sum(it => it.others.size) != 497 {
+    panic("the check found the wrong terms or texts")
   }
 
   _ = timed(

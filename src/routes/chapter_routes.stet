@@ -17,8 +17,9 @@ const max_check_bytes = 2 * words.max_chapter_chars * 12 + 65_536
 pub fn add_routes(edit router: http.Router<Text>) {
   router.read("GET /projects/:project/glossary", list_glossary)
 
-  // This is a POST only for its body. As a `read`, it can't save anything, even its reply.
-  router.with(http.Options { max_body: max_check_bytes, sensitive: true }, group => {
+  // On a large glossary, a check outlasts the usual CPU limit, and a busy server would stop it.
+  router.with(http.Options { max_body: max_check_bytes, sensitive: true, slow: :finish }, group => {
+    // This is a POST only for its body. As a `read`, it can't save anything, even its reply.
     group.read("POST /projects/:project/check", check_translation)
   })
 }
