@@ -1,7 +1,7 @@
 // Proves that the routes for a whole chapter never contradict a lookup. Nothing calls this code.
 import server/http { SignedIn }
 import ./paging { Paging }
-import ./routes/chapter_routes { InChapter, answer_glossary }
+import ./routes/chapter_routes { InChapter, Manuscript, answer_check, answer_glossary }
 import ./routes/rendering_routes { Question, RenderingReply, answer_look_up }
 import ./state { State }
 
@@ -48,4 +48,29 @@ pub fn glossary_has_all_that_lookups_give(
   page = answer_glossary(state, caller, project, InChapter { chapter: question.chapter }, paging)
   answer = looked_up(state, caller, project, question) else return true
   page.renderings.has(answer) or page.next is not none
+}
+
+// If I look up a term that a check found, I get the rendering that it says applies, or else neither
+// has one.
+pub fn check_names_what_lookups_give(
+  state: State,
+  caller: SignedIn<Text>,
+  project: Str,
+  question: Question,
+  sent: Manuscript,
+  at: Int,
+) -> Bool {
+  proved require state.glossary.is_well_filed()
+  proved require state.projects.role_of(project, caller.id) is not none
+  proved require sent.chapter == question.chapter
+  claim succeeds and result
+
+  report = answer_check(state, caller, project, sent)
+  finding = report.terms.get(at) else return true
+  if finding.term != question.term { return true }
+
+  answer = looked_up(state, caller, project, question) else return finding.applies is none
+  finding.applies is some(usage)
+    and (usage.id, usage.status, usage.scope) == (answer.id, answer.status, answer.scope)
+    and (finding.term, usage.text) == (answer.term, answer.text)
 }

@@ -5,6 +5,7 @@ import ./phrases
 import ./projects { Member }
 import ./rendering { Rendering, Status }
 import ./scope { Scope }
+import ./words
 
 // A rendering, and how often its text was found in the translation.
 pub data Usage { id: Text, text: Text, status: Status, scope: Scope, count: Int }
@@ -12,6 +13,13 @@ pub data Usage { id: Text, text: Text, status: Status, scope: Scope, count: Int 
 fn Usage.new(id: Str, rendering: Rendering, count: Int) -> Usage {
   proposal = rendering.proposal
   Usage { id, text: proposal.text, status: rendering.status(), scope: proposal.scope, count }
+}
+
+pub spec fn Usage.shows(self, id: Str, rendering: Rendering) -> Bool {
+  @id == id
+    and @text == rendering.proposal.text
+    and @status == rendering.status()
+    and @scope == rendering.proposal.scope
 }
 
 pub type Verdict = refused | unsettled | differs | missing | ok
@@ -27,6 +35,15 @@ fn verdict_of(applies: Usage?, others: [Usage]) -> Verdict {
 pub data Finding { term: Text, count: Int, applies: Usage?, others: List<Usage>, verdict: Verdict }
 pub Finding is Json { writes_null = true }
 
+// Whether it names just the rendering that applies to this term, or none if none does.
+pub spec fn Finding.agrees_with(self, applying: (Text, Rendering)?) -> Bool {
+  match applying {
+    some((id, rendering)) =>
+      @term == rendering.proposal.term and @applies is some(usage) and usage.shows(id, rendering)
+    none => @applies is none
+  }
+}
+
 // They're in the order of their terms.
 pub fn findings(
   glossary: Glossary,
@@ -35,6 +52,10 @@ pub fn findings(
   source: Str,
   translation: Str,
 ) -> List<Finding> {
+  claim every it in result {
+    if glossary.is_well_filed() { it.agrees_with(glossary.look_up(member, it.term, chapter)) }
+  }
+
   in_source =
     phrases.count_in(source, glossary.terms_in(member, chapter, [:submitted, :approved, :vetoed]))
   terms = in_source.keys()
@@ -64,6 +85,9 @@ fn finding(
   term_key: Str,
   counts: Counts,
 ) -> Finding {
+  claim result.agrees_with(glossary.look_up_key(member, term_key, chapter))
+  claim if glossary.is_well_filed() { words.key(result.term) == term_key }
+
   applying = glossary.look_up_key(member, term_key, chapter)
   applies = applying.map(((id, rendering)) => {
     Usage.new(id, rendering, counts.in_translation.get(rendering.text_key()) else 0)
@@ -76,7 +100,7 @@ fn finding(
   others = usages.filter_map(usage => usage)
   term = match applying {
     some((_, rendering)) => rendering.proposal.term
-    none => glossary.map_term(member, term_key, (_, it) => it.proposal.term)[0]
+    none => glossary.first_spelling(member, term_key) else panic("the term has a rendering")
   }
 
   count = counts.in_source.get(term_key) else panic("the term was found")

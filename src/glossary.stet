@@ -252,6 +252,14 @@ pub fn Glossary.map_term<T: Owned>(
     .map(row => row.read(it => to_item(row.key().2, it)))
 }
 
+// How a term is spelled in the first rendering that a search for it lists.
+pub fn Glossary.first_spelling(self, member: Member, term_key: Str) -> Text? {
+  claim if @is_well_filed() and result is some(term) { words.key(term) == term_key }
+
+  row = try @rows.all().under((member.project_id, term_key)).first()
+  row.value().proposal.term
+}
+
 // The keys of the terms that have a rendering for this chapter with one of these statuses, in
 // order.
 pub fn Glossary.terms_in(self, member: Member, chapter: Int, statuses: [Status]) -> List<Text> {
