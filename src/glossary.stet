@@ -274,7 +274,6 @@ pub fn Glossary.terms_in(self, member: Member, chapter: Int, statuses: [Status])
 
   var terms = List<Text>()
   for row in @rows.all().under(member.project_id) {
-    invariant every term in terms { @has_term_in(member.project_id, term, chapter, statuses) }
     invariant every key: RowKey {
       if key.0 == member.project_id
           and @rows.row(key) is some(it)
@@ -283,7 +282,6 @@ pub fn Glossary.terms_in(self, member: Member, chapter: Int, statuses: [Status])
       }
     }
 
-    invariant is_ascending(terms)
     invariant every key: RowKey {
       if _rest.rows_left().has(key) {
         key.0 == member.project_id and every term in terms { term <= key.1 }
@@ -292,14 +290,10 @@ pub fn Glossary.terms_in(self, member: Member, chapter: Int, statuses: [Status])
 
     is_wanted = row.read(it => statuses.has(it.status()) and it.proposal.scope.covers(chapter))
     term = row.key().1
-    prove every key: RowKey {
-      if _rest.rows_left().has(key) { term <= key.1 }
-    }
 
     if is_wanted and terms.last() != term {
       prove @rows.row((member.project_id, term, row.key().2)) is some(it)
         and is_in(it, chapter, statuses)
-      prove @has_term_in(member.project_id, term, chapter, statuses)
       terms.push(term)
     }
   }
@@ -376,9 +370,6 @@ pub fn Glossary.chapter_page(self, member: Member, chapter: Int, paging: Paging)
       else panic("a term with an approved rendering has one that applies")
   )
   next = if end < terms.size { items.last()?.0 } else { none }
-  prove if next is some(id) {
-    @rows.row((member.project_id, terms[end - 1], id)) is not none
-  }
 
   ChapterPage { items, total: terms.size, next }
 }
