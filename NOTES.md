@@ -44,6 +44,7 @@
 - Drafts and renderings are listed in the order of their terms, by code point and ignoring case. A search ignores case and doesn't look in notes.
 - A page of a chapter's glossary goes on after the previous page's last term, so a decision between two pages never lists a term twice. A `from` that means nothing gives the first page, as in a search.
 - A check's texts are measured in code points, as they were sent. A body that's too large for any two such texts, with 64 KiB to spare, also gets 400 and not 413.
+- A check that takes over a quarter of a second may get 429, if its sender has four such under way or the server has too many.
 - In a check, a digit is a decimal digit of any script. An apostrophe, a hyphen or a joiner ends a word. A mark of layout doesn't, even if it's a zero-width space.
 - A term or a text that has nothing but marks of layout is never found by a check.
 - The quotas are 1,000 projects for an owner, 1,000 people on a team, 10,000 drafts for a translator on a project, 50,000 renderings on a project and 5,000 of one term. Vetoed and rejected renderings count. Going over gets 409, and a draft that can't be submitted is kept.
