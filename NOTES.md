@@ -1,8 +1,7 @@
 # Notes
 
 ## Open questions about the spec
-- **Should a veto for some chapters refuse a word in the others?** Here it does, since the ticket has a check look for renderings "whatever their status or scope". So "Wärter", vetoed for 1 to 12, is `refused` in chapter 30 too, unless it applies there.
-- **Is the long-vowel mark "ー" Katakana?** Unicode gives it no script of its own. Here it is, and so are its half-width form and the half-width voicing marks, so that "Warden" is found in "マスターWarden".
+None.
 
 ## Rules that must always hold
 1. When I look a term up, I get the approved rendering with the narrowest scope that covers my chapter, or I'm told that there's none.
@@ -18,6 +17,8 @@
 11. A chapter's glossary and a check name exactly the rendering that a lookup gives for that term and chapter, and the glossary leaves none out.
 12. A check changes nothing, and my unpublished chapter reaches no file or log.
 13. No draft, even my own, makes any difference to a chapter's glossary or to a check.
+14. When I approve a list of renderings, nothing changes but those that the reply lists as `approved`, and they're saved together or not at all.
+15. Every id in that list comes back exactly once, as approved or as skipped.
 
 ## Other rules
 - A scope includes both of its ends. Chapters are whole numbers from 0, for a prologue, to 1,000,000.
@@ -38,7 +39,9 @@
 - The owner can't leave or hand the project over, and projects and accounts can't be deleted.
 - Renderings that would tie can be drafted and submitted. Only the approval is refused, and it can be tried again once the rival is vetoed or rejected.
 - The same words on a tying scope are refused too, so that a lookup always names one entry.
-- Approving a rendering a second time gets 409. So does any decision on one that's vetoed or rejected, so none is ever both.
+- In a list of approvals, one that would tie is skipped with `scope_tie`, even if its rival was approved earlier in the same list. So of two that tie, the first one listed wins.
+- A list of approvals that's too large for a body's 64 KiB gets 400 and not 413. As on other routes, a bad body gets its 400 before the caller's role is looked at.
+- Approving a rendering a second time gets 409, or is skipped if it's in a list. The same goes for any decision on one that's vetoed or rejected, so none is ever both.
 - A veto or a rejection ends one entry, and doesn't ban its words. They can be submitted again, and then need a new approval.
 - A revision has to be of the same term as the vetoed or rejected rendering, and any translator can write one.
 - Drafts and renderings are listed in the order of their terms, by code point and ignoring case. A search ignores case and doesn't look in notes.
@@ -46,5 +49,7 @@
 - A check's texts are measured in code points, as they were sent. A body that's too large for any two such texts, with 64 KiB to spare, also gets 400 and not 413.
 - A check that takes over a quarter of a second may get 429, if its sender has four such under way or the server has too many.
 - In a check, a digit is a decimal digit of any script. An apostrophe, a hyphen or a joiner ends a word. A mark of layout doesn't, even if it's a zero-width space.
+- In a check, "ー" and the half-width sound marks count as Katakana, so "Warden" is found in "マスターWarden".
+- A word that's vetoed for some chapters is `refused` in the others too, unless it applies there.
 - A term or a text that has nothing but marks of layout is never found by a check.
 - The quotas are 1,000 projects for an owner, 1,000 people on a team, 10,000 drafts for a translator on a project, 50,000 renderings on a project and 5,000 of one term. Vetoed and rejected renderings count. Going over gets 409, and a draft that can't be submitted is kept.
