@@ -1,5 +1,6 @@
 // The renderings that have been submitted, which everyone on a project can see.
 import error
+import json { Json }
 import server/store { Page }
 import ./paging { Paging }
 import ./projects { Member, Projects }
@@ -471,6 +472,28 @@ pub fn Glossary.approve(edit self, member: Member, id: Str, now: Moment) -> Rend
   approved = Rendering { ..found, approved: Stamp { by: member.name, at: now } }
   @rows.put(key, approved)
   approved
+}
+
+// `error` is the code that approving just that id would have been refused with.
+pub data Skipped { id: Text, error: Text }
+pub data Approvals is Json { approved: List<Text> = [], skipped: List<Skipped> = [] }
+
+// Approves each id in turn, so one is skipped if it would tie with an earlier one.
+pub fn Glossary.approve_each(edit self, member: Member, ids: [Text], now: Moment) -> Approvals {
+  member.require_role(:editor)
+  var approvals = Approvals {}
+  for id in ids {
+    _ = @approve(member, id, now) catch refusal {
+      // A 404 has no code until it's sent.
+      code = if refusal.status == 404 { "not_found" } else { refusal.client_code() }
+      approvals.skipped.push(Skipped { id, error: code })
+      continue
+    }
+
+    approvals.approved.push(id)
+  }
+
+  approvals
 }
 
 pub fn Glossary.veto(edit self, member: Member, id: Str, reason: Note, now: Moment) -> Rendering {

@@ -23,10 +23,11 @@ fn set_up_customer(name: Str) -> Customer {
   _ = team.reject(team.submit("{name} warden", "{name} Posten", 1, 9))
   _ = team.submit("{name} mist", "{name} Nebel", 1, 9)
   _ = team.submit("{name} mist", "{name} Schleier", 3, 4)  // This ties with the next.
-  _ = team.approved("{name} mist", "{name} Dunst", 2, 3)
+  expect team.approve_each([team.submit("{name} mist", "{name} Dunst", 2, 3)]).status() == 200
   expect team.editor.get("{team.path}/lookup?term={name}+mist&chapter=2").status() == 200
   expect team.editor.get("{team.path}/glossary?chapter=2").int_at("total") == 1
   expect team.check(2, "{name} mist", "{name} Nebel").text_at("terms.0.verdict") == "differs"
+  _ = team.approved("{name} mist", "{name} Hauch", 7, 7)  // It works once, so it has to be last.
   Customer {
     people: [team.editor, team.translator, team.author],
     refused: [
@@ -34,6 +35,8 @@ fn set_up_customer(name: Str) -> Customer {
       (team.editor, "GET POST PUT DELETE /projects/:project/drafts/*"),
       (team.author, "POST /projects/:project/renderings/:id/approve"),
       (team.translator, "POST /projects/:project/renderings/:id/approve"),
+      (team.author, "POST /projects/:project/approve"),
+      (team.translator, "POST /projects/:project/approve"),
       (team.editor, "POST /projects/:project/renderings/:id/veto"),
       (team.translator, "POST /projects/:project/renderings/:id/veto"),
       (team.author, "POST /projects/:project/renderings/:id/reject"),
@@ -48,7 +51,11 @@ test "no route lets one project's people see or change another project" {
 
   // An owner may put anyone on their own team, by the name that they signed up with.
   by_name = access_test.Exception.shared_input("POST /projects/:project/members", "name")
-  access_test.run(with_server, set_up_customer, [by_name])
+
+  // A chapter's number is nobody's. But a term's renderings are listed by their random ids, so two
+  // projects' lists can have different numbers in one place, which the test then takes for ids.
+  by_chapter = access_test.Exception.shared_input("POST PUT /projects/:project/drafts/*", "first")
+  access_test.run(with_server, set_up_customer, [by_name, by_chapter])
 }
 
 test "no sequence of requests breaks a rule, panics or gets a 500" (seed: request_search.Seed) {

@@ -36,6 +36,7 @@ pub type RenderingCall =
   | search(rendering_routes.Search, Paging)
   | show(Text)
   | approve(Text)
+  | approve_each(rendering_routes.Selection)
   | veto(Text, rendering_routes.Objection)
   | reject(Text, rendering_routes.Objection)
 
@@ -73,6 +74,8 @@ fn RenderingCall.answer(self, edit state: State, asker: Asker) -> Response {
     :search(asked, page) => ok(rendering_routes.answer_search(state, caller, project, asked, page))
     :show(id) => ok(rendering_routes.answer_show(state, caller, project, id))
     :approve(id) => rendering_routes.answer_approve(edit state, tx, project, id)
+    :approve_each(chosen) =>
+      ok(rendering_routes.answer_approve_each(edit state, tx, project, chosen))
     // allow(lost-edit): each run needs a Tx of its own, and neither is saved.
     :veto(id, why) => rendering_routes.answer_veto(edit state, edit tx, project, id, why)
     :reject(id, why) => rendering_routes.answer_reject(edit state, edit tx, project, id, why)

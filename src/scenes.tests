@@ -71,6 +71,17 @@ pub fn Team.submit(self, term: Str, text: Str, first: Int, last: Int) -> Text {
 
 pub fn Team.approve(self, rendering: Str) -> Reply { @editor.post("{rendering}/approve", "") }
 
+pub fn id_of(address: Str) -> Text { address.cut_last('/').1 else address }
+
+// The body that lists these renderings or drafts, each given by its address or its id.
+pub fn selection(renderings: [Text]) -> Text {
+  json.object().put("ids", renderings.map(it => id_of(it))).finish()
+}
+
+pub fn Team.approve_each(self, renderings: [Text]) -> Reply {
+  @editor.post("{@path}/approve", selection(renderings))
+}
+
 // Takes a rendering from its draft to its approval, and returns its address.
 pub fn Team.approved(self, term: Str, text: Str, first: Int, last: Int) -> Text {
   rendering = @submit(term, text, first, last)

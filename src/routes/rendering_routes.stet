@@ -4,7 +4,7 @@ import json { Json }
 import server/http { Request, Response, SignedIn }
 import server/saved_state { Tx }
 import server/verbs { Verbs }
-import ../glossary { Filter, is_in_force, is_match, span }
+import ../glossary { Approvals, Filter, is_in_force, is_match, span }
 import ../paging { Paging }
 import ../rendering { Rejection, Rendering, Stamp, Status, Veto }
 import ../scope { Chapter, Scope }
@@ -16,6 +16,7 @@ pub fn add_routes(edit router: http.Router<Text>) {
   router.read("GET /projects/:project/renderings", search)
   router.read("GET /projects/:project/renderings/:id", show)
   router.write("POST /projects/:project/renderings/:id/approve", approve)
+  router.write("POST /projects/:project/approve", approve_each)
   router.write("POST /projects/:project/renderings/:id/veto", veto)
   router.write("POST /projects/:project/renderings/:id/reject", reject)
 }
@@ -187,6 +188,31 @@ pub fn answer_approve(edit state: State, tx: Tx, project: Str, id: Str) -> Respo
 
   approved = state.glossary.approve(state.projects.writer(tx, project), id, tx.now)
   http.json_of(200, rendering_reply(id, approved))
+}
+
+type Ids = List<Text>
+  where 1 <= it.size <= 200 and Set.of(it).size == it.size, "must have 1 to 200 ids, and none twice"
+
+pub data Selection is Json { ids: Ids }
+
+fn approve_each(
+  caller: SignedIn<Text>,
+  request: Request,
+  project: Str,
+  chosen: Selection,
+) -> Response {
+  database.write(request, caller, (state, tx) => {
+    http.json_of(200, answer_approve_each(edit state, tx, project, chosen))
+  })
+}
+
+pub fn answer_approve_each(
+  edit state: State,
+  tx: Tx,
+  project: Str,
+  chosen: Selection,
+) -> Approvals {
+  state.glossary.approve_each(state.projects.writer(tx, project), chosen.ids, tx.now)
 }
 
 pub data Objection is Json { reason: Note = "" }

@@ -1,6 +1,7 @@
+import json
 import tasks
-import server/scenarios
-import ../scenes { Team, is_refusal, sign_up, with_server }
+import server/scenarios { Reply }
+import ../scenes { Team, id_of, is_refusal, selection, sign_up, with_server }
 
 with scenarios
 
@@ -287,5 +288,201 @@ test "the glossary is searched and counted by term, status and words, and never 
     expect found_by(team, "q=ard&status=approved") == ["Wächter"]
     expect found_by(team, "q=nebelh").is_empty()
     expect team.author.get("{team.path}/renderings?status=draft").status() == 400
+  })
+}
+
+// ## Approving a list
+
+// Each text is a rendering's address.
+data Book {
+  team: Team,
+  approved: Text,
+  feminine: Text,
+  keep: Text,
+  road: Text,
+  vetoed: Text,
+  rejected: Text,
+}
+
+fn Book.new() -> Book {
+  team = Team.new()
+  book = Book {
+    team,
+    approved: team.approved("Warden", "Hüter", 1, 40),
+    feminine: team.submit("Warden", "Hüterin", 13, 20),
+    keep: team.submit("Keep", "Burg", 1, 40),
+    road: team.submit("Salt Road", "Salzstraße", 1, 40),
+    vetoed: team.submit("Warden", "Wärter", 1, 12),
+    rejected: team.submit("Keep", "Feste", 1, 10),
+  }
+
+  expect team.veto(book.vetoed).status() == 200 and team.reject(book.rejected).status() == 200
+  book
+}
+
+fn status_of(team: Team, rendering: Str) -> Text { team.editor.get(rendering).text_at("status") }
+
+// All of the project's renderings, with their histories.
+fn everything_in(team: Team) -> Text { team.editor.get("{team.path}/renderings").body }
+
+fn texts_in_chapter(team: Team, chapter: Int) -> List<Text> {
+  page = team.author.get("{team.path}/glossary?chapter={chapter}")
+  List.filled_by(page.int_at("total"), i => page.text_at("renderings.{i}.text"))
+}
+
+// Whether a reply has just these renderings as approved, and these as skipped with their errors.
+fn has_outcome(reply: Reply, approved: [Text], skipped: [(Text, Text)] = []) -> Bool {
+  ids = json.encode(approved.map(it => id_of(it)))
+  entries =
+    skipped.map(((it, code)) => json.object().put("id", id_of(it)).put("error", code).finish())
+  reply.status() == 200 and reply.body == "\{\"approved\":{ids},\"skipped\":[{entries.join(",")}]}"
+}
+
+test "an editor approves a list of renderings, which then apply and can be vetoed" {
+  with_server(() => {
+    Book { team, feminine, keep, road, .. } = Book.new()
+    scenarios.wait(1h)
+    sent_at = Clock.now()
+    expect has_outcome(team.approve_each([keep, feminine]), [keep, feminine])
+    answered_at = Clock.now()
+    for is_restarted in [false, true] {
+      if is_restarted {
+        scenarios.power_loss()
+        scenarios.start([])
+      }
+
+      for rendering in [keep, feminine] {
+        stamp = json.decode<Stamp>(team.author.get(rendering).json_at("approved"))
+        expect stamp.by == "salt-editor" and sent_at - 1s < stamp.at <= answered_at
+      }
+
+      expect status_of(team, road) == "submitted"
+      expect texts_in_chapter(team, 3) == ["Burg", "Hüter"]
+      expect texts_in_chapter(team, 15) == ["Burg", "Hüterin"]
+    }
+
+    expect team.veto(feminine).status() == 200 and team.applies("Warden", 15) == "Hüter"
+  })
+}
+
+test "what can't be approved is skipped with its reason, and doesn't hold up the rest" {
+  with_server(() => {
+    Book { team, approved, road, vetoed, rejected, .. } = Book.new()
+    first_approval = team.editor.get(approved).body
+    scenarios.wait(1h)
+    reply = team.approve_each([vetoed, road, approved, "nonsense", rejected])
+    skipped: List<(Text, Text)> = [
+      (vetoed, "vetoed"),
+      (approved, "already_approved"),
+      ("nonsense", "not_found"),
+      (rejected, "rejected"),
+    ]
+
+    expect has_outcome(reply, [road], skipped)
+
+    expect status_of(team, road) == "approved" and team.editor.get(approved).body == first_approval
+  })
+}
+
+test "one that would tie is skipped, even if its rival is earlier in the same list" {
+  with_server(() => {
+    Book { team, keep, .. } = Book.new()
+    late = team.submit("Warden", "Wache", 2, 41)
+    [left, middle, right] = [1, 3, 5].map(at => team.submit("Ash", "Asche", at, at + 2)) else never
+    if each(true, false) {
+      reply = team.approve_each([late, left, middle, right, keep])
+      expect has_outcome(reply, [left, right, keep], [(late, "scope_tie"), (middle, "scope_tie")])
+      expect status_of(team, middle) == "submitted"
+    } else {
+      reply = team.approve_each([middle, right, left])
+      expect has_outcome(reply, [middle], [(right, "scope_tie"), (left, "scope_tie")])
+    }
+  })
+}
+
+test "a draft, or another project's rendering, is skipped as not found" {
+  with_server(() => {
+    (team, other) = (Book.new().team, Team.new("other"))
+    expect other.set_role("salt-editor", "editor").status() == 200
+    (draft, foreign) = (team.draft("Ash", "Asche", 1, 40), other.submit("Ash", "Asche", 1, 40))
+    before = everything_in(team)
+    reply = team.approve_each([draft, foreign])
+    expect has_outcome(reply, [], [(draft, "not_found"), (foreign, "not_found")])
+    expect team.translator.get(draft).status() == 200 and everything_in(team) == before
+    expect status_of(other, foreign) == "submitted"
+  })
+}
+
+test "any text that isn't an id is skipped as not found, and comes back as it was sent" {
+  with_server(() => {
+    Book { team, keep, road, .. } = Book.new()
+    id = id_of(road)
+    text: Text = each("", "\u{0}", "\"é\n😀", id[..31], "{id} ", "{id}\u{0}", "x".repeat(65_000))
+    retrying = team.editor.with_header("idempotency-key", "k")
+    for _ in 0..2 {
+      reply = retrying.post("{team.path}/approve", selection([text, keep]))
+      expect has_outcome(reply, [keep], [(text, "not_found")])
+    }
+  })
+}
+
+test "only an editor approves a list, and a bad list changes nothing" {
+  with_server(() => {
+    Book { team, keep, road, .. } = Book.new()
+    (path, before) = ("{team.path}/approve", everything_in(team))
+    for member in [team.translator, team.author] {
+      expect is_refusal(member.post(path, selection([keep])), 403, "wrong_role")
+      expect is_refusal(member.post(path, selection(["nonsense"])), 403, "wrong_role")
+    }
+
+    expect is_refusal(sign_up("outsider").post(path, selection([keep])), 404, "not_found")
+    for body in [`{}`, `{"ids":null}`, `{"ids":[]}`, `{"ids":[1]}`, `{"ids":"x"}`] {
+      expect is_refusal(team.editor.post(path, body), 400, "bad_request")
+    }
+
+    expect is_refusal(team.approve_each([keep, road, keep]), 400, "bad_request")
+    expect is_refusal(team.approve_each([keep, "nonsense", "nonsense"]), 400, "bad_request")
+    expect everything_in(team) == before
+  })
+}
+
+test "a list can have 200 ids, and no more" {
+  with_server(() => {
+    team = Book.new().team
+    renderings = List.filled_by(201, i => team.submit("Name {i}", "Name {i}", 1, 40))
+    submitted = "{team.path}/renderings?status=submitted"
+    expect is_refusal(team.approve_each(renderings), 400, "bad_request")
+    expect team.editor.get(submitted).int_at("total") == 204
+    expect has_outcome(team.approve_each(renderings[..200]), renderings[..200])
+    expect team.editor.get(submitted).int_at("total") == 4
+  })
+}
+
+test "a list that's sent again with its idempotency key gets its first reply" {
+  with_server(() => {
+    Book { team, keep, road, .. } = Book.new()
+    retrying = team.editor.with_header("idempotency-key", "k")
+    for _ in 0..2 {
+      expect has_outcome(retrying.post("{team.path}/approve", selection([keep, road])), [
+        keep,
+        road,
+      ])
+    }
+
+    expect is_refusal(retrying.post("{team.path}/approve", selection([keep])), 409, "key_reused")
+    reply = team.approve_each([keep, road])
+    expect has_outcome(reply, [], [(keep, "already_approved"), (road, "already_approved")])
+  })
+}
+
+test "a list that approved nothing isn't tried again under the same key" {
+  with_server(() => {
+    Book { team, approved, .. } = Book.new()
+    tying = team.submit("Warden", "Wache", 1, 40)
+    (retrying, path) = (team.editor.with_header("idempotency-key", "k"), "{team.path}/approve")
+    expect has_outcome(retrying.post(path, selection([tying])), [], [(tying, "scope_tie")])
+    _ = team.veto(approved)
+    expect has_outcome(retrying.post(path, selection([tying])), [], [(tying, "scope_tie")])
+    expect status_of(team, tying) == "submitted"
   })
 }
