@@ -3,6 +3,7 @@
 // they're proved. NOTES.md lists what must always hold.
 
 import cores
+import error
 import settings
 import system
 import server/auth
@@ -34,6 +35,19 @@ fn sign_in(request: http.SignInRequest) -> auth.SignIn<Text> {
   members.identify_caller(request, database.members())
 }
 
+// A text or a list that's too long gets 400, even if it's so long that the body isn't read.
+fn error_reply(request: http.Request, failure: error.Error) -> http.Response {
+  if http.refusal_of(failure) is not some(:too_large) { return http.coded_errors(request, failure) }
+
+  refusal = match request.route() {
+    "/projects/:project/check" => error.bad_request("Each text can have up to 100,000 characters.")
+    "/projects/:project/approve" => error.bad_request("The list can have up to 200 ids, in 64 KiB.")
+    else => failure
+  }
+
+  http.coded_errors(request, refusal)
+}
+
 pub fn main() { serve(Quotas {}) }
 
 // HOSTS lists the names that the server answers to, and DATA is the folder for its data.
@@ -58,7 +72,7 @@ pub fn serve(quotas: Quotas) {
         port,
         http_config,
         sign_in,
-        chapter_routes.error_reply,
+        error_reply,
         add_routes,
         store: database.upkeep(),
       )

@@ -1,7 +1,6 @@
 // What everyone on a project can ask about a whole chapter.
-import error
 import json { Json }
-import server/http { Request, Response, SignedIn }
+import server/http { Request, SignedIn }
 import server/verbs { Verbs }
 import ../checking { Finding }
 import ../paging { Paging }
@@ -22,17 +21,6 @@ pub fn add_routes(edit router: http.Router<Text>) {
     // This is a POST only for its body. As a `read`, it can't save anything, even its reply.
     group.read("POST /projects/:project/check", check_translation)
   })
-}
-
-// A text that's too long gets 400, even if it's so long that the body isn't read.
-pub fn error_reply(request: Request, failure: error.Error) -> Response {
-  if request.route() == "/projects/:project/check"
-      and http.refusal_of(failure) is some(:too_large) {
-    too_long = error.bad_request("Each text can have up to 100,000 characters.")
-    return http.coded_errors(request, too_long)
-  }
-
-  http.coded_errors(request, failure)
 }
 
 pub data InChapter is http.Query { chapter: Chapter }

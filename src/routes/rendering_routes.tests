@@ -458,6 +458,18 @@ test "a list can have 200 ids, and no more" {
   })
 }
 
+test "a list that's far too long gets the same refusal as one that's just too long" {
+  with_server(() => {
+    team = Team.new()
+    ids = List.filled_by(each(201, 50_000), i => i.zero_pad(32))
+    expect is_refusal(team.approve_each(ids), 400, "bad_request")
+    expect scenarios.anonymous().post("{team.path}/approve", selection(ids)).status() == 401
+
+    // The route that approves one has no such rule.
+    expect team.editor.post("{team.path}/renderings/1/approve", " ".repeat(70_000)).status() == 413
+  })
+}
+
 test "a list that's sent again with its idempotency key gets its first reply" {
   with_server(() => {
     Book { team, keep, road, .. } = Book.new()
