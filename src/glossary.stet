@@ -13,10 +13,21 @@ import ./words { Note, Phrase }
 // A project, the key of a term, and an id. So each term's renderings are next to each other.
 type RowKey = (Text, Text, Text)
 
-data RenderingIndexes { id: store.Index<(Text, Text)> }
+data RenderingIndexes {
+  id: store.Index<(Text, Text)>,
+
+  // by project, term, length of scope and first chapter, so that any that could tie are together
+  approved: store.Index<(Text, Text, Int, Int)>,
+}
 
 RenderingIndexes is store.Indexes<RowKey, Rendering> {
-  fn add_keys(edit self, key: RowKey, _rendering: Rendering) { @id.add_unique((key.0, key.2)) }
+  fn add_keys(edit self, key: RowKey, rendering: Rendering) {
+    @id.add_unique((key.0, key.2))
+    scope = rendering.proposal.scope
+    if rendering.status() == :approved {
+      @approved.add((key.0, key.1, scope.length(), scope.first))
+    }
+  }
 }
 
 pub type Glossary {
@@ -566,19 +577,20 @@ pub fn Glossary.reject(edit self, member: Member, id: Str, reason: Note, now: Mo
 
 // ## Ties
 
-// The scope of another approved rendering of the same term that would tie with this one.
+// The scope of another approved rendering of the same term that would tie with this one. If there
+// are several, it's the one with the lowest id.
 fn Glossary.rival_scope(self, key: RowKey, scope: Scope) -> Scope? {
   claim (result is not none) == @has_rival(key, scope)
 
-  for row in @rows.all().under((key.0, key.1)) {
-    other = row.value()
-    if row.key() != key and other.status() == :approved and other.proposal.scope.ties_with(scope) {
-      prove @rows.row((key.0, key.1, row.key().2)) == other
-      return other.proposal.scope
-    }
-  }
+  length = scope.length()
+  overlapping = @rows
+    .all_by(it => it.approved)
+    .after((key.0, key.1, length, scope.first - length))
+    .through((key.0, key.1, length, scope.last))
+    .keys()
 
-  none
+  rival = try overlapping.filter(other => other != key).min()
+  @rows.get(rival)?.proposal.scope
 }
 
 pub spec fn Glossary.has_rival(self, key: RowKey, scope: Scope) -> Bool {

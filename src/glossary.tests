@@ -127,6 +127,27 @@ test "the rules refuse a rejection with another name or time on it" {
   expect not may_edit("editor", "approved", row => { row.rejected = forged })
 }
 
+test "a scope's rival is the approved one that ties with it and has the lowest id" {
+  var glossary = Glossary.new()
+  ids = each(["1", "2"], ["2", "1"])
+  scopes = [Scope { first: 0, last: 2 }, Scope { first: 4, last: 6 }]
+  for i, scope in scopes {
+    _ = glossary.submit(
+      member("translator"),
+      ids[i],
+      warden(scope.first, scope.last),
+      epoch,
+      Quotas {},
+    )
+    _ = glossary.approve(member("editor"), ids[i], epoch)
+  }
+
+  (first, length) = (each(0..9), each(1..5))
+  scope = Scope { first, last: first + length - 1 }
+  by_id = if ids[0] == "1" { [scopes[0], scopes[1]] } else { [scopes[1], scopes[0]] }
+  expect glossary.rival_scope(key_of("new"), scope) == by_id.first_where(it => it.ties_with(scope))
+}
+
 test "a term has at most 5,000 renderings, which leaves room for other terms" {
   var glossary = Glossary.new()
   translator = member("translator")

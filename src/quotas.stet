@@ -4,6 +4,6 @@ pub data Quotas {
   drafts: Size = 10_000,      // for each translator on each project
   renderings: Size = 50_000,  // on each project
 
-  // An approval reads all of its term's renderings while other writers wait.
+  // A lookup reads all of its term's renderings.
   renderings_of_term: Size = 5_000,
 }

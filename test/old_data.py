@@ -9,7 +9,7 @@ import zipfile
 from pathlib import Path
 
 
-def call(token, path, body=None):
+def call(token, path, body=None, status=200):
     headers = {"content-type": "application/json"}
     if token:
         headers["authorization"] = f"Bearer {token}"
@@ -19,7 +19,7 @@ def call(token, path, body=None):
     else:
         connection.request("POST", path, json.dumps(body), headers)
     reply = connection.getresponse()
-    assert reply.status == 200, (path, reply.status)
+    assert reply.status == status, (path, reply.status)
     return json.load(reply)
 
 
@@ -40,7 +40,14 @@ try:
     assert call(ed, f"{book}/renderings")["renderings"] == [{**it, "rejected": None} for it in before]
 
     [approved] = [it for it in before if it["status"] == "approved"]
+
+    # That release had no index of approvals, and its approval still has to prevent a tie.
+    twin = call(tam, f"{book}/drafts", {name: approved[name] for name in ["term", "text", "scope"]}, 201)["id"]
+    call(tam, f"{book}/drafts/{twin}/submit", {}, 201)
+    assert call(ed, f"{book}/approve", {"ids": [twin]})["skipped"] == [{"id": twin, "error": "scope_tie"}]
+
     assert call(ed, f"{book}/renderings/{approved['id']}/reject", {})["status"] == "rejected"
+    assert call(ed, f"{book}/approve", {"ids": [twin]})["approved"] == [twin]
 finally:
     server.terminate()
     server.wait()

@@ -1,7 +1,7 @@
 // Tries the built server, with real sockets and files. It fills a glossary and each of its terms to
 // their limits, with the longest words and notes, which is the slowest case for every route.
 import exec
-import json
+import json { Json }
 import unix
 import web
 import ./built_server { Matches, Saved, make_many, sign_up, start, timed, timed_check }
@@ -27,6 +27,21 @@ fn draft(translator: web.Client, project: Str, n: Int) -> Text {
 fn submit(translator: web.Client, project: Str, n: Int) -> Text {
   id = draft(translator, project, n)
   translator.post_json<Saved>("/projects/{project}/drafts/{id}/submit", `{}`).id
+}
+
+data Approvals is Json { approved: List<Text> }
+
+// Approves 200 at a time, and returns how long the slowest list took.
+fn approve_all(editor: web.Client, project: Str, ids: [Text]) -> Duration {
+  var slowest = 0s
+  for page in ids.chunks(200) {
+    (body, began) = (json.object().put("ids", page).finish(), Clock.monotonic())
+    reply = editor.post_json<Approvals>("/projects/{project}/approve", body)
+    slowest = max(slowest, Clock.monotonic() - began)
+    if reply.approved != page { panic("a rendering in the list wasn't approved") }
+  }
+
+  slowest
 }
 
 fn main() {
@@ -83,6 +98,9 @@ fn main() {
     panic("the check found the wrong terms or texts")
   }
 
+  // These are all of the other terms', so the last lists are of a term that's full of approvals.
+  Console.print("approve 200: {approve_all(editor, project, ids[term_limit..])}")
+
   _ = timed(
     "veto",
     () => author.post_json<Saved>("/projects/{project}/renderings/{narrowest}/veto", `{}`),
@@ -94,10 +112,12 @@ fn main() {
     () => editor.post_json<Saved>("/projects/{project}/renderings/{middle}/reject", why),
   )
 
-  // The veto and the rejection are really on the disk.
+  // The approvals, the veto and the rejection are really on the disk.
   _ = exec.stop(server, :kill, 0s)
   server = timed("restart", () => start())
   if author.get_json<Saved>(look_up).id != widest { panic("the veto or the rejection is lost") }
+  approved = author.get_json<Matches>("/projects/{project}/renderings?status=approved")
+  if approved.total != glossary_limit - term_limit + 1 { panic("an approval is lost") }
 
   // On Windows, :term is a kill.
   stopped = exec.stop(server, :term, 10s)
