@@ -3,7 +3,7 @@
 import json { Json }
 import random
 import server/scenarios { TestClient, kill, power_loss, start }
-import ./scenes { Team, is_refusal, manuscript, proposal, sign_up, with_server }
+import ./scenes { Team, is_refusal, manuscript, proposal, selection, sign_up, with_server }
 
 with scenarios
 
@@ -52,6 +52,7 @@ type Kind =
   | discard
   | submit
   | approve
+  | approve_list
   | veto
   | reject
   | give_role
@@ -181,19 +182,21 @@ fn Model.submit(edit self, by: Person, at: Int) {
   if refusal is none { @entries[at].stage = :submitted }
 }
 
-fn Model.approve(edit self, by: Person, at: Int) {
-  entry = copy @entries[at]
+fn Model.would_tie(self, entry: Entry) -> Bool {
   chapters = entry.wording.chapters()
-  would_tie = @entries.any(other => {
+  @entries.any(other => {
     other.stage == :approved
       and other.wording.term == entry.wording.term
       and other.wording.length == chapters.size
       and other.wording.chapters().any(chapter => chapters.has(chapter))
   })
+}
 
+fn Model.approve(edit self, by: Person, at: Int) {
+  entry = copy @entries[at]
   expected = @refusal(by, :editor) else match entry.stage {
     :drafted | :discarded => 404
-    :submitted => if would_tie { 409 } else { 200 }
+    :submitted => if @would_tie(entry) { 409 } else { 200 }
     :approved | :vetoed | :rejected => 409
   }
 
@@ -201,6 +204,36 @@ fn Model.approve(edit self, by: Person, at: Int) {
   if expected == 200 {
     @entries[at] = Entry { ..entry, stage: :approved, approver: by }
   }
+}
+
+data Skip { id: Text, error: Text }
+data Outcome is Json { approved: List<Text> = [], skipped: List<Skip> = [] }
+
+fn Model.approve_list(edit self, by: Person, listed: [Int]) {
+  reply = @client(by).post("{@team.path}/approve", selection(listed.map(at => @entries[at].id)))
+  expect reply.status() == (@refusal(by, :editor) else 200)
+  if reply.status() != 200 { return }
+
+  var expected = Outcome {}
+  for at in listed {
+    entry = copy @entries[at]
+    obstacle: Text? = match entry.stage {
+      :drafted | :discarded => "not_found"
+      :submitted => if @would_tie(entry) { "scope_tie" } else { none }
+      :approved => "already_approved"
+      :vetoed => "vetoed"
+      :rejected => "rejected"
+    }
+
+    if obstacle is some(error) {
+      expected.skipped.push(Skip { id: entry.id, error })
+    } else {
+      expected.approved.push(entry.id)
+      @entries[at] = Entry { ..entry, stage: :approved, approver: by }
+    }
+  }
+
+  expect json.decode<Outcome>(reply.body) == expected
 }
 
 fn Model.veto(edit self, by: Person, at: Int) {
@@ -278,6 +311,11 @@ fn Model.act(edit self, step: Step) {
       if kind == :submit { @submit(by, at) }
     }
     :approve => @approve(@actor(step, :editor), @target(step, [:submitted]))
+    :approve_list => {
+      var listed = List.filled_by(@entries.size, at => at), rng = random.new(pick)
+      rng.shuffle(edit listed)
+      @approve_list(@actor(step, :editor), listed.first_items(1 + pick))
+    }
     :veto => @veto(@actor(step, :author), @target(step, [:submitted, :approved]))
     :reject => @reject(@actor(step, :editor), @target(step, [:submitted, :approved]))
     :give_role => @give_role(person, Role.all[pick % 3])
@@ -513,6 +551,7 @@ fn Model.compare(self, edit rng: random.Rng) {
 const busy_day: List<List<Kind>> = [
   [:draft, :draft, :veto, :veto, :revise, :revise, :revise, :rewrite, :rewrite, :rewrite],
   [:discard, :submit, :submit, :reject, :approve, :approve, :remove, :give_role, :give_role],
+  [:draft, :draft, :draft, :submit, :submit, :submit, :approve_list],
 ]
 
 test "the server agrees with a plain list of entries" (seed: u32, steps: Steps) {

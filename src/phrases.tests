@@ -29,7 +29,7 @@ test "phrases can't begin inside a word, and can leave two of its characters" {
 }
 
 test "phrases are found anywhere in Han, Hiragana, Katakana or Thai" {
-  around = each("灰色狼", "ひらがな", "カタカナ", "マスター", "ผู้คุม", "ที่")
+  around = each("灰色狼", "ひらがな", "カタカナ", "マスター", "ﾏｽﾀｰ", "ﾛｰﾄﾞ", "ｷｰﾌﾟ", "ผู้คุม", "ที่")
   expect finds("{around}Warden{around}番人{around}", ["番人", "Warden"]) == "warden 1, 番人 1"
   expect finds("파수꾼에게 대파수꾼 파수꾼에게서", ["파수꾼"]) == "파수꾼 1"
 }

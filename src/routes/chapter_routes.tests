@@ -174,6 +174,7 @@ test "a check's verdict goes by the chapter, and follows a veto" {
     expect warden_in(team, 3, "Der Torhüter schlief.") == "missing: Hüter 0"
     expect warden_in(team, 3, "Die Hüterin schlief.") == "differs: Hüter 0, Hüterin 1"
     expect warden_in(team, 3, "Der Wärter, des Hüters Freund") == "refused: Hüter 1, Wärter 1"
+    expect warden_in(team, 30, "Der Wärter schlief.") == "refused: Hüter 0, Wärter 1"
     expect warden_in(team, 13, "Die Hüterin schlief.") == "ok: Hüterin 1"
     expect warden_in(team, 13, "Der Hüter schlief.") == "differs: Hüterin 0, Hüter 1"
 

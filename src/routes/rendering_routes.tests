@@ -400,6 +400,47 @@ test "one that would tie is skipped, even if its rival is earlier in the same li
   })
 }
 
+test "two lists and a veto that race are each done whole, and make no tie" {
+  with_server(() => {
+    Book { team, keep, road, .. } = Book.new()
+    (ash, rival) = (team.submit("Ash", "Asche", 1, 9), team.submit("Ash", "Esche", 2, 10))
+    (one, other, vetoed) = simulate(only: [], () => {
+      tasks.all(
+        () => team.approve_each([ash, keep, road]),
+        () => team.approve_each([keep, rival]),
+        () => team.veto(road),
+      )
+    })
+
+    expect vetoed.status() == 200 and team.applies("Salt Road", 5) is none
+    if team.applies("Ash", 5) == "Asche" {
+      expect has_outcome(one, [ash, keep, road])
+        or has_outcome(one, [ash, keep], [(road, "vetoed")])
+      expect has_outcome(other, [], [(keep, "already_approved"), (rival, "scope_tie")])
+    } else {
+      lost: List<(Text, Text)> = [(ash, "scope_tie"), (keep, "already_approved")]
+      expect has_outcome(one, [road], lost) or has_outcome(one, [], lost + [(road, "vetoed")])
+      expect has_outcome(other, [keep, rival])
+    }
+  })
+}
+
+// This runs many times, each with a crash, a power loss or a bad disk at a different point.
+test "whatever fails, all of a list's approvals are saved or none is" {
+  set_time_limit(120s)
+  with_server(() => {
+    Book { team, feminine, keep, road, .. } = Book.new()
+    (retrying, listed) = (team.editor.with_header("idempotency-key", "k"), [keep, road, feminine])
+    reply = simulate(() => retrying.post("{team.path}/approve", selection(listed)))
+    scenarios.power_loss()
+    scenarios.start([])
+
+    saved = listed.count(it => status_of(team, it) == "approved")
+    expect saved == 3 or (saved == 0 and reply.end is not :status(200))
+    expect has_outcome(retrying.post("{team.path}/approve", selection(listed)), listed)
+  })
+}
+
 test "a draft, or another project's rendering, is skipped as not found" {
   with_server(() => {
     (team, other) = (Book.new().team, Team.new("other"))
