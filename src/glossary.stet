@@ -7,25 +7,24 @@ import ./projects { Member, Projects }
 import ./proposal { Proposal }
 import ./quotas { Quotas }
 import ./rendering { Rejection, Rendering, Stamp, Status, Veto }
-import ./scope { Scope }
+import ./scope { Scope, ties_begin_in_nearby_blocks }
 import ./words { Note, Phrase }
 
 // A project, the key of a term, and an id. So each term's renderings are next to each other.
 type RowKey = (Text, Text, Text)
 
-data RenderingIndexes {
-  id: store.Index<(Text, Text)>,
+// A project, the key of a term, and a scope's length and block. Two approved renderings with the
+// same one would tie, so a search for a tie has only a few rows to read.
+type BlockKey = (Text, Text, Int, Int)
 
-  // by project, term, length of scope and first chapter, so that any that could tie are together
-  approved: store.Index<(Text, Text, Int, Int)>,
-}
+data RenderingIndexes { id: store.Index<(Text, Text)>, approved: store.Index<BlockKey> }
 
 RenderingIndexes is store.Indexes<RowKey, Rendering> {
   fn add_keys(edit self, key: RowKey, rendering: Rendering) {
     @id.add_unique((key.0, key.2))
     scope = rendering.proposal.scope
     if rendering.status() == :approved {
-      @approved.add((key.0, key.1, scope.length(), scope.first))
+      @approved.add((key.0, key.1, scope.length(), scope.block()))
     }
   }
 }
@@ -491,9 +490,28 @@ pub data Approvals is Json { approved: List<Text> = [], skipped: List<Skipped> =
 
 // Approves each id in turn, so one is skipped if it would tie with an earlier one.
 pub fn Glossary.approve_each(edit self, member: Member, ids: [Text], now: Moment) -> Approvals {
+  spec stamp = Stamp { by: member.name, at: now }
+  claim succeeds == (member.role == :editor)
+  claim if fails { identical(self, old self) }
+  claim if succeeds { result.accounts_for(ids) }
+  claim if succeeds {
+    @has_just_approved(old self, member.project_id, result.approved, stamp)
+  }
+
+  claim if succeeds {
+    every id in ids { not @could_approve(member.project_id, id) }
+  }
+
+  claim @has_no_new_ties(old self)
+
   member.require_role(:editor)
   var approvals = Approvals {}
-  for id in ids {
+  for at, id in ids {
+    invariant approvals.accounts_for(ids[..at])
+    invariant @has_just_approved(old self, member.project_id, approvals.approved, stamp)
+    invariant every done in ids[..at] { not @could_approve(member.project_id, done) }
+    invariant @has_no_new_ties(old self)
+
     _ = @approve(member, id, now) catch refusal {
       // A 404 has no code until it's sent.
       code = if refusal.status == 404 { "not_found" } else { refusal.client_code() }
@@ -505,6 +523,39 @@ pub fn Glossary.approve_each(edit self, member: Member, ids: [Text], now: Moment
   }
 
   approvals
+}
+
+// Whether each id is in the two lists just as often as it was sent.
+spec fn Approvals.accounts_for(self, ids: [Text]) -> Bool {
+  every id: Text {
+    @approved.count(it => it == id) + @skipped.count(it => it.id == id) == ids.count(it => it == id)
+  }
+}
+
+// Whether these renderings were submitted and now have this approval, and nothing else differs.
+pub spec fn Glossary.has_just_approved(
+  self,
+  before: Glossary,
+  project_id: Str,
+  ids: [Text],
+  stamp: Stamp,
+) -> Bool {
+  (every id in ids { before.has(project_id, id) }) and every key: RowKey {
+    if key.0 == project_id and ids.has(key.2) and before.rows.row(key) is some(was) {
+      was.status() == :submitted and @rows.row(key) == Rendering { ..was, approved: stamp }
+    } else {
+      @rows.row(key) == before.rows.row(key)
+    }
+  }
+}
+
+// Whether a rendering is submitted, and would make no tie.
+pub spec fn Glossary.could_approve(self, project_id: Str, id: Str) -> Bool {
+  any term: Text {
+    @rows.row((project_id, term, id)) is some(it)
+      and it.status() == :submitted
+      and not @has_rival((project_id, term, id), it.proposal.scope)
+  }
 }
 
 pub fn Glossary.veto(edit self, member: Member, id: Str, reason: Note, now: Moment) -> Rendering {
@@ -582,15 +633,29 @@ pub fn Glossary.reject(edit self, member: Member, id: Str, reason: Note, now: Mo
 fn Glossary.rival_scope(self, key: RowKey, scope: Scope) -> Scope? {
   claim (result is not none) == @has_rival(key, scope)
 
-  length = scope.length()
-  overlapping = @rows
-    .all_by(it => it.approved)
-    .after((key.0, key.1, length, scope.first - length))
-    .through((key.0, key.1, length, scope.last))
-    .keys()
+  (length, block) = (scope.length(), scope.block())
+  nearby = @approved_in((key.0, key.1, length, block - 1))
+    + @approved_in((key.0, key.1, length, block))
+    + @approved_in((key.0, key.1, length, block + 1))
 
-  rival = try overlapping.filter(other => other != key).min()
-  @rows.get(rival)?.proposal.scope
+  prove every id: Text {
+    if @rows.row((key.0, key.1, id)) is some(other) and other.status() == :approved {
+      if other.proposal.scope.ties_with(scope) { nearby.has((key.0, key.1, id)) }
+    }
+  } by {
+    if @rows.row((key.0, key.1, id)) is some(other) {
+      ties_begin_in_nearby_blocks(other.proposal.scope, scope)
+    }
+  }
+
+  rivals = nearby.filter(
+    other => other != key and @rows.get(other)?.proposal.scope.ties_with(scope) == true
+  )
+  @rows.get(try rivals.min())?.proposal.scope
+}
+
+fn Glossary.approved_in(self, block: BlockKey) -> List<RowKey> {
+  @rows.all_with_key(it => it.approved, block).keys()
 }
 
 pub spec fn Glossary.has_rival(self, key: RowKey, scope: Scope) -> Bool {
@@ -606,6 +671,15 @@ pub spec fn Glossary.has_rival(self, key: RowKey, scope: Scope) -> Bool {
 pub spec fn Glossary.has_no_ties(self) -> Bool {
   every key: RowKey {
     if @rows.row(key) is some(rendering) and rendering.status() == :approved {
+      not @has_rival(key, rendering.proposal.scope)
+    }
+  }
+}
+
+// This holds even of the first release's data, which may have ties after its upgrade.
+spec fn Glossary.has_no_new_ties(self, before: Glossary) -> Bool {
+  every key: RowKey {
+    if @rows.row(key) is some(rendering) and rendering != before.rows.row(key) {
       not @has_rival(key, rendering.proposal.scope)
     }
   }

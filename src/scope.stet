@@ -25,6 +25,13 @@ pub fn Scope.ties_with(self, other: Scope) -> Bool {
   @length() == other.length() and @covers(later_start) and other.covers(later_start)
 }
 
+// Cuts the book into blocks as long as this scope, and says which one it begins in.
+pub fn Scope.block(self) -> Int { @first / @length() }
+
+pub proof fn ties_begin_in_nearby_blocks(one: Scope, other: Scope) {
+  claim if one.ties_with(other) { one.block() - 1 <= other.block() <= one.block() + 1 }
+}
+
 test "scopes tie if they're equally long and share a chapter" {
   scope = Scope { first: 4, last: 6 }
   first = each(0..10)

@@ -212,6 +212,32 @@ pub fn answer_approve_each(
   project: Str,
   chosen: Selection,
 ) -> Approvals {
+  claim succeeds == ((old state).projects.role_of(project, tx.user_id) == :editor)
+  claim if fails { identical(state, old state) }
+
+  // Every id comes back exactly once, and no other does.
+  claim if succeeds {
+    every id: Text {
+      result.approved.count(it => it == id) + result.skipped.count(it => it.id == id)
+        == if chosen.ids.has(id) { 1 } else { 0 }
+    }
+  }
+
+  // Those that are listed as approved now are, under the caller's name, and nothing else changes.
+  claim identical(state, State { ..old state, glossary: state.glossary })
+  claim if succeeds {
+    (old state).projects.name_of(project, tx.user_id) is some(by)
+      and state.glossary.has_just_approved((old state).glossary, project, result.approved, Stamp {
+        by,
+        at: tx.now,
+      })
+  }
+
+  // None is skipped that could have been approved.
+  claim if succeeds {
+    every id in chosen.ids { not state.glossary.could_approve(project, id) }
+  }
+
   state.glossary.approve_each(state.projects.writer(tx, project), chosen.ids, tx.now)
 }
 
