@@ -221,6 +221,8 @@ pub fn saving_ignores_other_peoples_drafts(
   here = outcome_of(() => draft_routes.answer_create(edit one, tx, project, id, draft, quotas))
   there = outcome_of(() => draft_routes.answer_create(edit other, tx, project, id, draft, quotas))
   prove differ_only_in_drafts(one, other)
+
+  // A save that goes through is taken first, which leaves just the refusals.
   prove if here is :replied(_) { identical(here, there) }
   proof_only(identical(here, there) and differ_only_in_drafts(one, other))
 }
