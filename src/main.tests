@@ -9,6 +9,10 @@ import ./scenes { proposal, Team, sign_up, with_server }
 with scenarios
 
 // One project, with someone in each role, and an editor who is about to be removed.
+//
+// Each term keeps to one scope. A term's renderings are listed by their random ids, so otherwise
+// two projects' lists would have different chapters in one place, which the access test takes for
+// ids.
 fn set_up_customer(name: Str) -> Customer {
   team = Team.new(name)
   change =
@@ -20,14 +24,15 @@ fn set_up_customer(name: Str) -> Customer {
   revision = proposal("{name} warden", "{name} Wächter", 1, 9, revises: vetoed)
   draft_id = team.translator.post("{team.path}/drafts", revision).text_at("id")
   _ = team.translator.put("{team.path}/drafts/{draft_id}", revision)
-  _ = team.reject(team.submit("{name} warden", "{name} Posten", 1, 9))
-  _ = team.submit("{name} mist", "{name} Nebel", 1, 9)
-  _ = team.submit("{name} mist", "{name} Schleier", 3, 4)  // This ties with the next.
+  unwanted = team.submit("{name} warden", "{name} Posten", 1, 9)
+  _ = team.editor.post("{unwanted}/reject", json.object().put("reason", "{name} typo").finish())
+  _ = team.submit("{name} ash", "{name} Asche", 1, 9)
+  _ = team.submit("{name} mist", "{name} Nebel", 2, 3)  // This ties with the next.
   expect team.approve_each([team.submit("{name} mist", "{name} Dunst", 2, 3)]).status() == 200
   expect team.editor.get("{team.path}/lookup?term={name}+mist&chapter=2").status() == 200
   expect team.editor.get("{team.path}/glossary?chapter=2").int_at("total") == 1
   expect team.check(2, "{name} mist", "{name} Nebel").text_at("terms.0.verdict") == "differs"
-  _ = team.approved("{name} mist", "{name} Hauch", 7, 7)  // It works once, so it has to be last.
+  _ = team.approved("{name} wind", "{name} Hauch", 7, 7)  // It works once, so it has to be last.
   Customer {
     people: [team.editor, team.translator, team.author],
     refused: [
@@ -51,11 +56,7 @@ test "no route lets one project's people see or change another project" {
 
   // An owner may put anyone on their own team, by the name that they signed up with.
   by_name = access_test.Exception.shared_input("POST /projects/:project/members", "name")
-
-  // A chapter's number is nobody's. But a term's renderings are listed by their random ids, so two
-  // projects' lists can have different numbers in one place, which the test then takes for ids.
-  by_chapter = access_test.Exception.shared_input("POST PUT /projects/:project/drafts/*", "first")
-  access_test.run(with_server, set_up_customer, [by_name, by_chapter])
+  access_test.run(with_server, set_up_customer, [by_name])
 }
 
 test "no sequence of requests breaks a rule, panics or gets a 500" (seed: request_search.Seed) {
