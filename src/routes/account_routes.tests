@@ -307,3 +307,57 @@ test "whatever fails, a password and its tokens end together, and an acknowledge
       and send_login("tam", "tam password").status() == of_earlier
   })
 }
+
+// ## Ending every token
+
+fn at_address(client: TestClient, address: Str) -> TestClient {
+  client.with_header("x-forwarded-for", address)
+}
+
+test "I can end a stolen token while it's guessing at my password, and then change that" {
+  set_time_limit(120s)
+  scenarios.run(main.main, settings: proxy_settings, () => {
+    (ed, stolen) = (sign_up("ed"), at_address(sign_up("tam"), "203.0.113.9"))
+    (_, own) = tasks.all(
+      () => tasks.map_index(20 * 150, i => {
+        scenarios.wait(50ms * i)
+        send_change(stolen, "a guess", "the thief's password").status()
+      }),
+      () => {
+        scenarios.wait(20s)
+        own = scenes.log_in("tam")
+        expect own.post("/logout-all", "").status() == 204
+        expect status_for(stolen) == 401 and status_for(own) == 401 and status_for(ed) == 200
+
+        (again, began) = (scenes.log_in("tam"), Clock.monotonic())
+        var change = send_change(again, "tam password", "a new password")
+        while change.status() == 429 and Clock.monotonic() - began < 2m {
+          scenarios.wait(1s * (change.header("retry-after").to_int() else panic("it's in seconds")))
+          change = send_change(again, "tam password", "a new password")
+        }
+
+        expect change.status() == 200 and Clock.monotonic() - began < 2m
+        own
+      },
+    )
+
+    expect status_for(stolen) == 401 and status_for(own) == 401
+  })
+}
+
+test "logging out everywhere ends all of my tokens for good, and nothing else" {
+  with_server(() => {
+    (ed, tokens) = (sign_up("ed"), [sign_up("tam"), scenes.log_in("tam")])
+    expect anonymous().post("/logout-all", "").status() == 401
+    expect tokens[1].post("/logout-all", "").status() == 204
+    for is_restarted in [false, true] {
+      if is_restarted {
+        scenarios.power_loss()
+        start([])
+      }
+
+      for client in tokens { expect status_for(client) == 401 }
+      expect status_for(ed) == 200 and status_for(scenes.log_in("tam")) == 200
+    }
+  })
+}
