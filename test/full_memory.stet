@@ -85,5 +85,7 @@ fn main() {
   change = `{"old_password":"a long password","new_password":"a new password"}`
   must_work("password-change", author, "POST", "/password", change)
   must_work("logout", editor, "POST", "/logout")
+  must_work("logout-all", translator, "POST", "/logout-all")
+  if status_of(translator, "POST", "/logout", "") != 401 { panic("a token outlived /logout-all") }
   _ = exec.stop(server, :term, 10s)
 }

@@ -361,3 +361,40 @@ test "logging out everywhere ends all of my tokens for good, and nothing else" {
     }
   })
 }
+
+// An account has only so many guesses and open calls, and each idempotency key works once.
+test "whatever a thief uses up with my token, my first try ends it" {
+  (path, body) = each(
+    ("/password", `{"old_password":"a guess","new_password":"the thief's password"}`),
+    ("/projects", `{"title":"Junk","language":"Junk","role":"author"}`),
+    ("/logout-all", `{}`),
+  )
+
+  (gap, body_takes) = each((0ms, 0s), (10ms, 0s), (0ms, 30s))
+  scenarios.run(main.main, settings: proxy_settings, () => {
+    stolen = at_address(sign_up("tam"), "203.0.113.9")
+    thief = stolen.with_slow_body(body_takes)
+    _ = tasks.all(
+      () => tasks.map_index(200, i => {
+        scenarios.wait(gap * i)
+        thief.with_header("idempotency-key", "{i}").post(path, body)
+      }),
+      () => {
+        scenarios.wait(1s)
+        own = scenes.log_in("tam")
+        expect own.with_header("idempotency-key", "0").post("/logout-all", `{}`).status() == 204
+        expect status_for(stolen) == 401 and status_for(own) == 401
+      },
+    )
+  })
+}
+
+test "whatever fails, my tokens end together, and stay ended once I'm told so" {
+  set_time_limit(120s)
+  with_server(() => {
+    (stolen, own) = (sign_up("tam"), scenes.log_in("tam"))
+    ended = simulate(() => own.post("/logout-all", ""))
+    expect status_for(stolen) == status_for(own)
+    if ended.end is :status(204) { expect status_for(stolen) == 401 }
+  })
+}
