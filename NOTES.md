@@ -12,13 +12,14 @@ None.
 6. Nobody outside my project sees or changes anything in it.
 7. The name on a submission, an approval, a veto or a rejection is that of the person who made it.
 8. With a join code set, nobody gets an account without it.
-9. Once I've changed my password, neither the old one nor any earlier token gets anyone in.
+9. Once I've changed my password, neither the old one nor any earlier token gets anyone in, though a read that has already begun can finish a few seconds later.
 10. Only an editor rejects, under their own name, and what's rejected never applies or changes again.
 11. A chapter's glossary and a check name exactly the rendering that a lookup gives for that term and chapter, and the glossary leaves none out.
 12. A check changes nothing, and my unpublished chapter reaches no file or log.
 13. No draft, even my own, makes any difference to a chapter's glossary or to a check.
 14. When I approve a list of renderings, nothing changes but those that the reply lists as `approved`, and they're saved together or not at all.
 15. Every id in that list comes back exactly once, as approved or as skipped.
+16. Wrong guesses made with my stolen token never stop me from ending it.
 
 ## Other rules
 - A scope includes both of its ends. Chapters are whole numbers from 0, for a prologue, to 1,000,000.
@@ -31,6 +32,7 @@ None.
 - A forgotten password can't be reset. The owner can replace that person on the team, though their drafts stay behind. If it's the owner's account, nobody can.
 - A password has at least 8 characters. A token lasts 30 days, and a person's 21st ends the one that they used least recently.
 - A change whose `new_password` is the same as its `old_password` gets 400 `same_password`, whether or not that's the right password, and doesn't count as a guess. As at a login, case counts, and the way that an accent was typed doesn't.
+- `/logout-all` ignores an `Idempotency-Key`, and isn't held to an account's 64 open calls, since a thief could use up either.
 - A draft is hidden from editors and other translators too.
 - Someone who stops being a translator on a project can't reach their drafts there, and gets them back if they become one again. What they submitted, approved, vetoed or rejected stands.
 - A project can have several people in each role, including co-authors, and any one of them can act alone.

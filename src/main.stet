@@ -32,7 +32,12 @@ fn add_routes(edit router: http.Router<Text>) {
 }
 
 fn sign_in(request: http.SignInRequest) -> auth.SignIn<Text> {
-  members.identify_caller(request, database.members())
+  signed_in = members.identify_caller(request, database.members())
+
+  // A thief can hold all of an account's `calls_per_tenant` open, which mustn't keep their token
+  // alive. So this route gets the greatest multiple of that limit.
+  is_ending_tokens = request.without_body().path == "/logout-all"
+  if is_ending_tokens { signed_in.with_tenant_size(_ => 1_000_000) } else { signed_in }
 }
 
 // A text or a list that's too long gets 400, even if it's so long that the body isn't read.

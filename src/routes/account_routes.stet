@@ -12,6 +12,7 @@ import ../state { database }
 
 pub fn add_routes(edit router: http.Router<Text>) {
   router.write("POST /logout", log_out)
+  router.write("POST /logout-all", log_out_everywhere)
 
   // These hash a password, so they get a longer time limit.
   router.with(members.slow, group => {
@@ -48,6 +49,14 @@ fn log_in(_: Anyone<NoLimit>, request: Request) -> Response {
 
 fn log_out(caller: SignedIn<Text>, request: Request) -> Response {
   members.log_out(request, caller, database)
+}
+
+// This is a `change`, which ignores idempotency keys, since a thief could have used up the key.
+fn log_out_everywhere(caller: SignedIn<Text>) {
+  database.change(caller, (_, tx) => {
+    members.end_sessions(edit tx, caller.id, members.as_self(), database)
+    tx.allow_when_full()
+  })
 }
 
 data PasswordChange is Json { old_password: Password, new_password: Password }
