@@ -272,6 +272,64 @@ fn check_escaped(team: Team, source: Str, translation: Str) -> Reply {
   team.translator.post("{team.path}/check", body)
 }
 
+// ## Apostrophes and line breaks
+
+test "a check takes a curly apostrophe for a straight one, though a lookup doesn't" {
+  with_server(() => {
+    team = Team.new()
+    _ = team.approved("Night's Watch", "Garde de Nuit", 1, 40)
+    _ = team.veto(team.submit("Night's Watch", "Veille d'Ombre", 1, 40))
+    report = team.check(3, "The Night’s Watch slept.", "La Garde de Nuit, la Veille d’Ombre.")
+    expect lines_of(report) == ["Night's Watch 1 refused: Garde de Nuit 1, Veille d'Ombre 1"]
+    expect team.applies("Night’s Watch", 3) is none
+  })
+}
+
+test "terms that a check can't tell apart are each listed, with the same count" {
+  with_server(() => {
+    team = Team.new()
+    _ = team.approved("Kel'tha", "Keltha", 1, 40)
+    _ = team.approved("Kel’tha", "Kelta", 1, 40)
+    expect lines_of(team.check(3, "Kel'tha and Kel’tha", "Keltha"))
+      == ["Kel'tha 2 ok: Keltha 1", "Kel’tha 2 missing: Kelta 0"]
+  })
+}
+
+test "a check ignores spacing beside a character that's a word by itself, and nowhere else" {
+  with_server(() => {
+    team = Team.new()
+    _ = team.approved("Warden", "看守", 1, 40)
+    _ = team.veto(team.submit("Warden", "獄卒", 1, 40))
+    _ = team.approved("番人", "Wächter", 1, 40)
+    _ = team.approved("山田 太郎", "Yamada", 1, 40)
+    _ = team.approved("Jon Snow", "ジョン・スノウ", 1, 40)
+    expect warden_in(team, 3, "看守は眠った。獄\n卒は起きた。") == "refused: 看守 1, 獄卒 1"
+    expect warden_in(team, 3, "看\n守は眠った。") == "ok: 看守 1"
+    expect lines_of(team.check(3, "灰の番\r\n人は眠り続けた。", "Wächter"))
+      == ["番人 1 ok: Wächter 1"]
+    expect lines_of(team.check(3, "山田太郎は眠った。", "Yamada")) == ["山田 太郎 1 ok: Yamada 1"]
+    expect lines_of(team.check(3, "Jon\nSnow slept.", "ジョン・\nスノウは眠った。"))
+      == ["Jon Snow 1 ok: ジョン・スノウ 1"]
+    expect lines_of(team.check(3, "The War\nden slept.", "看守")).is_empty()
+    expect team.applies("山田太郎", 3) is none
+  })
+}
+
+test "a text that a check can't tell from one that applies isn't held against any term" {
+  (right, vetoed) = each(("d'Ombre", "d’Ombre"), ("d’Ombre", "d'Ombre"), ("看守", "看 守"))
+  with_server(() => {
+    team = Team.new()
+    _ = team.approved("Warden", right, 1, 40)
+    for term in ["Warden", "Jailer"] { _ = team.veto(team.submit(term, vetoed, 1, 40)) }
+    for translation in [right, vetoed] {
+      expect lines_of(team.check(3, "Warden, Jailer", translation))
+        == ["Jailer 1 unsettled: none", "Warden 1 ok: {right} 1"]
+      expect lines_of(team.check(3, "Jailer", translation))
+        == ["Jailer 1 refused: none, {vetoed} 1"]
+    }
+  })
+}
+
 // ## What neither route may do
 
 test "a check changes nothing, and its texts reach no log or file, even if it's refused" {
