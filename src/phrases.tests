@@ -47,6 +47,64 @@ test "phrases may be repeated or empty, and the text may be empty" {
   expect finds(each("", " \n", "\u{ad}"), ["\u{ad}", "keep"]) == "" and finds("keep", []) == ""
 }
 
+// ## Retyping
+
+// Some have a mark, which Unicode gives no script, and the last of the others is such a mark.
+const alone_pieces: [Str] = [
+  "番",
+  "の",
+  "カ",
+  "ー",
+  "ท",
+  "ที่",
+  "か\u{3099}",
+  "あ\u{3099}",
+  "葛\u{e0100}",
+]
+
+const other_pieces: [Str] = ["'", "'", "a", "a", "B", "1", " ", "・", "\u{ad}", "\u{3099}"]
+const spacings: [Str] = ["", "", "\n", "\r\n", " ", "\u{3000}", "\u{2028}", "\n\u{200b}\t"]
+
+fn one_of(edit rng: random.Rng, choices: [Str]) -> Text { choices[rng.below(choices.size)] }
+
+// Curls some apostrophes, and adds some spacing beside the characters that are words by themselves.
+fn retyped(edit rng: random.Rng, pieces: [Text]) -> Text {
+  var text = ""
+  for piece in pieces {
+    is_alone = alone_pieces.has(piece)
+    if is_alone { text.add(one_of(edit rng, spacings)) }
+    text.add(if piece == "'" { one_of(edit rng, ["'", "’"]) } else { piece })
+    if is_alone { text.add(one_of(edit rng, spacings)) }
+  }
+
+  text
+}
+
+// How often each phrase is found.
+fn counts_of(text: Str, phrases: [Text]) -> List<Int> {
+  keys = phrases.map(phrase => words.key(phrase))
+  found = count_in(text, keys)
+  keys.map(key => found.get(key) else 0)
+}
+
+test "curling an apostrophe or wrapping beside Han, kana or Thai changes no count" (seed: u32) {
+  var rng = random.new(seed), pieces = List<Text>()
+  for _ in 0..60 {
+    pieces.push(one_of(edit rng, if rng.below(3) == 0 { alone_pieces } else { other_pieces }))
+  }
+
+  var phrases = List<Text>(), retyped_phrases = List<Text>()
+  for _ in 0..12 {
+    part = pieces[rng.below(pieces.size)..].first_items(1 + rng.below(4))
+    phrases.push(part.join(""))
+    retyped_phrases.push(retyped(edit rng, part))
+  }
+
+  (text, retyped_text) = (pieces.join(""), retyped(edit rng, pieces))
+  expect counts_of(retyped_text, phrases) == counts_of(text, phrases)
+  expect counts_of(text, retyped_phrases) == counts_of(text, phrases)
+}
+
 // ## A plain version
 
 // Each of these is its own key, in any order. Only those in the first run together into words.
