@@ -20,6 +20,7 @@ None.
 14. When I approve a list of renderings, nothing changes but those that the reply lists as `approved`, and they're saved together or not at all.
 15. Every id in that list comes back exactly once, as approved or as skipped.
 16. Wrong guesses made with my stolen token never stop me from ending it.
+17. Curling an apostrophe, or wrapping a line beside a Han, Hiragana, Katakana or Thai character, never changes what a check finds.
 
 ## Other rules
 - A scope includes both of its ends. Chapters are whole numbers from 0, for a prologue, to 1,000,000.
@@ -52,6 +53,7 @@ None.
 - A check that takes over a quarter of a second may get 429, if its sender has four such under way or the server has too many.
 - In a check, a digit is a decimal digit of any script. An apostrophe, a hyphen or a joiner ends a word. A mark of layout doesn't, even if it's a zero-width space.
 - In a check, "ー" and the half-width sound marks count as Katakana, so "Warden" is found in "マスターWarden".
+- In a check, a mark on a character that's a word by itself, such as a variation selector, is part of that character. So spacing after the mark is ignored too.
 - A word that's vetoed for some chapters is `refused` in the others too, unless it applies there.
 - A term or a text that has nothing but marks of layout is never found by a check.
 - The quotas are 1,000 projects for an owner, 1,000 people on a team, 10,000 drafts for a translator on a project, 50,000 renderings on a project and 5,000 of one term. Vetoed and rejected renderings count. Going over gets 409, and a draft that can't be submitted is kept.

@@ -1,7 +1,7 @@
 // Checks a chapter's translation against the glossary.
 import json { Json }
 import ./glossary { Glossary }
-import ./phrases
+import ./phrases { Tally }
 import ./projects { Member }
 import ./rendering { Rendering, Status }
 import ./scope { Scope }
@@ -56,9 +56,9 @@ pub fn findings(
     if glossary.is_well_filed() { it.agrees_with(glossary.look_up(member, it.term, chapter)) }
   }
 
-  in_source =
-    phrases.count_in(source, glossary.terms_in(member, chapter, [:submitted, :approved, :vetoed]))
-  terms = in_source.keys()
+  var terms = glossary.terms_in(member, chapter, [:submitted, :approved, :vetoed])
+  in_source = phrases.count_in(source, terms)
+  terms.retain(term => in_source.count(term) > 0)
   texts = terms.flat_map(term => glossary.map_term(member, term, (_, it) => it.text_key()))
   in_translation = phrases.count_in(translation, texts)
 
@@ -66,7 +66,7 @@ pub fn findings(
   var strays = copy in_translation
   for term in terms {
     if glossary.look_up_key(member, term, chapter) is some((_, rendering)) {
-      _ = strays.swap_remove(rendering.text_key())
+      strays.forget(rendering.text_key())
     }
   }
 
@@ -74,9 +74,8 @@ pub fn findings(
   terms.map(term => finding(glossary, member, chapter, term, counts))
 }
 
-// How often each term or text was found, by its key. `strays` has the texts that apply to none of
-// the terms.
-data Counts { in_source: Map<Text, Int>, in_translation: Map<Text, Int>, strays: Map<Text, Int> }
+// How often each term or text was found. `strays` has the texts that apply to none of the terms.
+data Counts { in_source: Tally, in_translation: Tally, strays: Tally }
 
 fn finding(
   glossary: Glossary,
@@ -90,11 +89,12 @@ fn finding(
 
   applying = glossary.look_up_key(member, term_key, chapter)
   applies = applying.map(((id, rendering)) => {
-    Usage.new(id, rendering, counts.in_translation.get(rendering.text_key()) else 0)
+    Usage.new(id, rendering, counts.in_translation.count(rendering.text_key()))
   })
 
   usages = glossary.map_term(member, term_key, (id, rendering) => {
-    counts.strays.get(rendering.text_key()).map(count => Usage.new(id, rendering, count))
+    count = counts.strays.count(rendering.text_key())
+    if count > 0 { some(Usage.new(id, rendering, count)) } else { none }
   })
 
   others = usages.filter_map(usage => usage)
@@ -103,6 +103,6 @@ fn finding(
     none => glossary.first_spelling(member, term_key) else panic("the term has a rendering")
   }
 
-  count = counts.in_source.get(term_key) else panic("the term was found")
+  count = counts.in_source.count(term_key)
   Finding { term, count, applies, others, verdict: verdict_of(applies, others) }
 }

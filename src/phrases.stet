@@ -6,12 +6,19 @@ import ./words
 // How much of a word a match may leave over, as the "s" of "Wardens".
 const longest_ending = 2
 
-// The phrases that are in a text, in order, and how often each is. Each phrase is a `words.key`.
-pub fn count_in(text: Str, take phrases: List<Text>) -> Map<Text, Int> {
+// How often each phrase was found in a text. Phrases that have the same `form_of` share a count.
+pub type Tally { by_form: Map<Text, Int> }
+
+pub fn Tally.count(self, phrase: Str) -> Int { @by_form.get(form_of(phrase)) else 0 }
+pub fn Tally.forget(edit self, phrase: Str) { _ = @by_form.swap_remove(form_of(phrase)) }
+
+// Each phrase, here and in a Tally's methods, is a `words.key`.
+pub fn count_in(text: Str, take phrases: List<Text>) -> Tally {
+  for edit phrase in phrases { phrase = form_of(phrase) }
   prose = Prose.new(text)
   dictionary = Dictionary.new(phrases)
   var counts = List.filled(dictionary.phrases.size, 0), at = 0
-  while at < prose.key.size {
+  while at < prose.form.size {
     if dictionary.longest_match(prose, at) is some(index) {
       counts[index] += 1
       at += dictionary.phrases[index].size
@@ -20,28 +27,56 @@ pub fn count_in(text: Str, take phrases: List<Text>) -> Map<Text, Int> {
     }
   }
 
-  var found = Map<Text, Int>()
+  var by_form = Map<Text, Int>()
   for index, count in counts {
-    if count > 0 { found[dictionary.phrases[index]] = count }
+    if count > 0 { by_form[dictionary.phrases[index]] = count }
   }
 
-  found
+  Tally { by_form }
 }
 
 // ## Words
 
-// A text's key, and whether a match may begin or end at each of its byte offsets.
-type Prose { key: Text, may_begin: List<Bool>, may_end: List<Bool> }
+// What's compared of a `words.key`. Its apostrophes are straight, and it has no space beside a
+// character that's a word by itself, since a line can wrap there.
+fn form_of(key: Str) -> Text {
+  straight = key.replace("’", "'")
+  if not straight.has(' ') { return straight }
+
+  var form = "", is_alone = false, is_space_due = false
+  for c in straight.chars {
+    if c == ' ' {
+      is_space_due = not is_alone
+      continue
+    }
+
+    is_alone = stands_alone(c, is_alone)
+    if is_space_due and not is_alone { form.push(' ') }
+    is_space_due = false
+    form.push_char(c)
+  }
+
+  unicode.nfc(form)  // A space may have parted a kana from its sound mark.
+}
+
+// A text's form, and whether a match may begin or end at each of its byte offsets.
+type Prose { form: Text, may_begin: List<Bool>, may_end: List<Bool> }
 
 fn Prose.new(text: Str) -> Prose {
-  key = words.key(text)
-  var may_begin = List.filled(key.size + 1, false), may_end = List.filled(key.size + 1, false)
+  form = form_of(words.key(text))
+  var may_begin = List.filled(form.size + 1, false), may_end = List.filled(form.size + 1, false)
   may_begin[0] = true
 
+  var in_runs = List<Bool>(), is_alone = false
+  for c in form.chars {
+    is_alone = stands_alone(c, is_alone)
+    in_runs.push(is_word_part(c) and not is_alone)
+  }
+
   // `left` is how many characters from `at` on could be the rest of a word.
-  var at: Int = key.size, left = 0
-  for c in reverse key.char_list() {
-    is_in_run = runs_together(c)
+  var at: Int = form.size, left = 0
+  for index, c in reverse form.char_list() {
+    is_in_run = in_runs[index]
     is_inside_word = is_in_run and left > 0
     may_begin[at] = not is_inside_word
     may_end[at] = not is_inside_word or left <= longest_ending
@@ -49,13 +84,19 @@ fn Prose.new(text: Str) -> Prose {
     at -= c.utf8_size()
   }
 
-  Prose { key, may_begin, may_end }
+  Prose { form, may_begin, may_end }
 }
 
-// Whether a run of such characters is one word.
-fn runs_together(c: Char) -> Bool {
-  is_mark = unicode.category(c) is :nonspacing_mark | :spacing_mark | :enclosing_mark
-  (unicode.is_letter(c) or unicode.is_digit(c) or is_mark) and not is_word_by_itself(c)
+// A run of such characters is one word, but for those that stand alone.
+fn is_word_part(c: Char) -> Bool { unicode.is_letter(c) or unicode.is_digit(c) or is_mark(c) }
+
+fn is_mark(c: Char) -> Bool {
+  unicode.category(c) is :nonspacing_mark | :spacing_mark | :enclosing_mark
+}
+
+// Whether it's a word by itself, or a mark on one, such as a variation selector.
+fn stands_alone(c: Char, follows_alone: Bool) -> Bool {
+  is_word_by_itself(c) or (follows_alone and is_mark(c))
 }
 
 fn is_word_by_itself(c: Char) -> Bool {
@@ -99,7 +140,7 @@ fn Dictionary.longest_match(self, prose: Prose, at: Int) -> Int? {
 
   // Any phrase that the rest begins with also begins the last phrase that doesn't sort after it. So
   // only that one and its ancestors need trying.
-  rest = prose.key[at..]
+  rest = prose.form[at..]
   var index = try previous(@phrases.partition_point(phrase => phrase <= rest))
   shared = rest.bytes.common_prefix(@phrases[index].bytes).size
   loop {

@@ -2,7 +2,7 @@ import random
 
 // What's found, as in "keep 1, warden 2".
 fn finds(text: Str, phrases: [Str]) -> Text {
-  count_in(text, phrases.map(phrase => words.key(phrase)))
+  count_in(text, phrases.map(phrase => words.key(phrase))).by_form
     .map((phrase, count) => "{phrase} {count}")
     .join(", ")
 }
@@ -32,6 +32,12 @@ test "phrases are found anywhere in Han, Hiragana, Katakana or Thai" {
   around = each("灰色狼", "ひらがな", "カタカナ", "マスター", "ﾏｽﾀｰ", "ﾛｰﾄﾞ", "ｷｰﾌﾟ", "ผู้คุม", "ที่")
   expect finds("{around}Warden{around}番人{around}", ["番人", "Warden"]) == "warden 1, 番人 1"
   expect finds("파수꾼에게 대파수꾼 파수꾼에게서", ["파수꾼"]) == "파수꾼 1"
+}
+
+test "a mark on a character that's a word by itself is part of that character" {
+  gap = each("", "\n")
+  expect finds("葛\u{e0100}{gap}Warden", ["Warden"]) == "warden 1"
+  expect finds("か{gap}\u{3099}{gap}Warden", ["か", "がWarden"]) == "がwarden 1"
 }
 
 test "of phrases that overlap, the first is taken, and then the longest that may end there" {
@@ -84,7 +90,7 @@ fn retyped(edit rng: random.Rng, pieces: [Text]) -> Text {
 fn counts_of(text: Str, phrases: [Text]) -> List<Int> {
   keys = phrases.map(phrase => words.key(phrase))
   found = count_in(text, keys)
-  keys.map(key => found.get(key) else 0)
+  keys.map(key => found.count(key))
 }
 
 test "curling an apostrophe or wrapping beside Han, kana or Thai changes no count" (seed: u32) {
@@ -109,10 +115,28 @@ test "curling an apostrophe or wrapping beside Han, kana or Thai changes no coun
 
 // Each of these is its own key, in any order. Only those in the first run together into words.
 const word_chars = "aaäb1\u{20dd}"
-const other_chars = "  -番番畫ที😀"
+const other_chars = "  -'’番番畫ที😀"
+
+// Whether there's a character that's a word by itself, or the mark on one.
+fn is_alone_at(text: [Char], at: Int) -> Bool {
+  c = text.get(at) else return false
+  "番畫ที".chars.has(c) or (c == '\u{20dd}' and is_alone_at(text, at - 1))
+}
 
 fn is_word_char(text: [Char], at: Int) -> Bool {
-  text.get(at) is some(c) and word_chars.chars.has(c)
+  text.get(at) is some(c) and word_chars.chars.has(c) and not is_alone_at(text, at)
+}
+
+// The characters that a check compares.
+fn compared(typed: Str) -> List<Char> {
+  var kept = List<Char>()
+  text = typed.char_list()
+  for at, c in text {
+    if c == ' ' and (is_alone_at(kept, kept.size - 1) or is_alone_at(text, at + 1)) { continue }
+    kept.push(if c == '’' { '\'' } else { c })
+  }
+
+  kept
 }
 
 // How many of a word's characters are left at a place, or 0 if that isn't inside a word.
@@ -122,27 +146,26 @@ fn left_of_word(text: [Char], at: Int) -> Int {
   left
 }
 
-fn plain_count_in(prose: Str, phrases: [Text]) -> Map<Text, Int> {
-  text = prose.char_list()
-  var found = Map<Text, Int>(), at = 0
+fn plain_counts_of(prose: Str, phrases: [Text]) -> List<Int> {
+  (text, sought) = (compared(prose), phrases.map(phrase => compared(phrase)))
+  var found = List<List<Char>>(), at = 0
   while at < text.size {
-    matches = phrases.filter(phrase => {
-      wanted = phrase.char_list()
+    matches = sought.filter(wanted => {
       not wanted.is_empty()
         and text[at..].first_items(wanted.size) == wanted
         and left_of_word(text, at) == 0
         and left_of_word(text, at + wanted.size) <= 2
     })
 
-    if matches.max_by(phrase => phrase.char_count()) is some(longest) {
-      found.increment(longest)
-      at += longest.char_count()
+    if matches.max_by(wanted => wanted.size) is some(longest) {
+      found.push(longest)
+      at += longest.size
     } else {
       at += 1
     }
   }
 
-  found
+  sought.map(wanted => found.count(it => it == wanted))
 }
 
 fn random_text(edit rng: random.Rng, alphabet: [Char], longest: Int) -> Text {
@@ -158,7 +181,6 @@ test "phrases are counted as a plain search counts them" (seed: u32) {
     var phrases = List<Text>()
     for _ in 0..rng.below(30) { phrases.push(random_text(edit rng, chars[..size], 5)) }
     text = random_text(edit rng, chars[..size], 60)
-    found = count_in(text, phrases)
-    expect found == plain_count_in(text, phrases) and found.keys().is_sorted()
+    expect counts_of(text, phrases) == plain_counts_of(text, phrases)
   }
 }
