@@ -539,3 +539,25 @@ test "a list that approved nothing isn't tried again under the same key" {
     expect status_of(team, tying) == "submitted"
   })
 }
+
+test "a list skips words that were vetoed in any of their chapters, which can be approved alone" {
+  with_server(() => {
+    team = Team.new()
+    _ = team.veto(team.submit("Warden", "Wärter", 1, 12))
+    _ = team.reject(team.submit("Keep", "Feste", 1, 40))
+    again = team.submit("Warden", "WÄRTER", 12, 20)
+    later = team.submit("Warden", "Wärter", 13, 20)
+    rival = team.submit("Warden", "Hüter", 12, 20)
+    keep = team.submit("Keep", "Feste", 1, 40)
+    reply = team.approve_each([again, later, rival, keep])
+    expect has_outcome(reply, [later, rival, keep], [(again, "vetoed_before")])
+    expect status_of(team, again) == "submitted"
+
+    // Now it would tie as well.
+    expect has_outcome(team.approve_each([again]), [], [(again, "vetoed_before")])
+
+    expect team.veto(rival).status() == 200 and team.approve(again).status() == 200
+    expect team.applies("Warden", 12) == "WÄRTER"
+    expect has_outcome(team.approve_each([again]), [], [(again, "already_approved")])
+  })
+}
