@@ -558,6 +558,21 @@ pub spec fn Glossary.could_approve(self, project_id: Str, id: Str) -> Bool {
   }
 }
 
+// The harm that a list could do, stated by the renderings' own words, wherever in the project
+// they're stored.
+pub spec fn Glossary.would_undo_a_veto(self, project_id: Str, id: Str) -> Bool {
+  any term: Text, other: RowKey, chapter: Int {
+    @rows.row((project_id, term, id)) is some(it)
+      and other.0 == project_id
+      and @rows.row(other) is some(unwanted)
+      and unwanted.vetoed is not none
+      and is_of_term(unwanted, it.proposal.term)
+      and words.key(unwanted.proposal.text) == words.key(it.proposal.text)
+      and it.proposal.scope.first <= chapter <= it.proposal.scope.last
+      and unwanted.proposal.scope.first <= chapter <= unwanted.proposal.scope.last
+  }
+}
+
 pub fn Glossary.veto(edit self, member: Member, id: Str, reason: Note, now: Moment) -> Rendering {
   // An author can veto anything that's submitted or approved.
   claim every term: Text {

@@ -206,6 +206,15 @@ fn Model.approve(edit self, by: Person, at: Int) {
   }
 }
 
+fn Model.was_vetoed_before(self, entry: Entry) -> Bool {
+  @entries.any(other => {
+    other.stage == :vetoed
+      and other.wording.term == entry.wording.term
+      and other.wording.word == entry.wording.word
+      and other.wording.chapters().any(chapter => entry.wording.chapters().has(chapter))
+  })
+}
+
 data Skip { id: Text, error: Text }
 data Outcome is Json { approved: List<Text> = [], skipped: List<Skip> = [] }
 
@@ -219,6 +228,7 @@ fn Model.approve_list(edit self, by: Person, listed: [Int]) {
     entry = copy @entries[at]
     obstacle: Text? = match entry.stage {
       :drafted | :discarded => "not_found"
+      :submitted if @was_vetoed_before(entry) => "vetoed_before"
       :submitted => if @would_tie(entry) { "scope_tie" } else { none }
       :approved => "already_approved"
       :vetoed => "vetoed"

@@ -233,6 +233,11 @@ pub fn answer_approve_each(
       })
   }
 
+  // None of them has words that the author had vetoed for any of its chapters.
+  claim if succeeds and (old state).glossary.is_well_filed() {
+    every id in result.approved { not (old state).glossary.would_undo_a_veto(project, id) }
+  }
+
   // None is skipped that could have been approved.
   claim if succeeds {
     every id in chosen.ids { not state.glossary.could_approve(project, id) }
