@@ -21,6 +21,7 @@ None.
 15. Every id in that list comes back exactly once, as approved or as skipped.
 16. Wrong guesses made with my stolen token never stop me from ending it.
 17. Curling an apostrophe, or wrapping a line beside a Han, Hiragana, Katakana or Thai character, never changes what a check finds.
+18. A list never approves words that I've vetoed for that term in any of those chapters.
 
 ## Other rules
 - A scope includes both of its ends. Chapters are whole numbers from 0, for a prologue, to 1,000,000.
@@ -45,7 +46,7 @@ None.
 - In a list of approvals, one that would tie is skipped with `scope_tie`, even if its rival was approved earlier in the same list. So of two that tie, the first one listed wins.
 - A list of approvals that's too large for a body's 64 KiB gets 400 and not 413. As on other routes, a bad body gets its 400 before the caller's role is looked at.
 - Approving a rendering a second time gets 409, or is skipped if it's in a list. The same goes for any decision on one that's vetoed or rejected, so none is ever both.
-- A veto or a rejection ends one entry, and doesn't ban its words. They can be submitted again, and then need a new approval.
+- A veto or a rejection ends one entry, and doesn't ban its words. They can be submitted again, and then need a new approval, which a list won't give to vetoed words in the same chapters.
 - A revision has to be of the same term as the vetoed or rejected rendering, and any translator can write one.
 - Drafts and renderings are listed in the order of their terms, by code point and ignoring case. A search ignores case and doesn't look in notes.
 - A page of a chapter's glossary goes on after the previous page's last term, so a decision between two pages never lists a term twice. A `from` that means nothing gives the first page, as in a search.

@@ -13,6 +13,8 @@ pub Scope is Json
 pub fn Scope.length(self) -> Int { @last - @first + 1 }
 pub fn Scope.covers(self, chapter: Int) -> Bool { @first <= chapter <= @last }
 
+pub fn Scope.overlaps(self, other: Scope) -> Bool { @first <= other.last and other.first <= @last }
+
 // Whether there's a chapter for which neither scope would win.
 pub fn Scope.ties_with(self, other: Scope) -> Bool {
   claim result

@@ -99,7 +99,10 @@ fn main() {
   }
 
   // These are all of the other terms', so the last lists are of a term that's full of approvals.
-  Console.print("approve 200: {approve_all(editor, project, ids[term_limit..])}")
+  // The first list has some of each, so all of their renderings are read for vetoes.
+  spread = List.filled_by(200, i => ids[term_limit + i * 225])
+  rest = ids[term_limit..].filter(id => not spread.has(id))
+  Console.print("approve 200: {approve_all(editor, project, spread + rest)}")
 
   _ = timed(
     "veto",

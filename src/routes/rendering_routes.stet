@@ -234,13 +234,23 @@ pub fn answer_approve_each(
   }
 
   // None of them has words that the author had vetoed for any of its chapters.
-  claim if succeeds and (old state).glossary.is_well_filed() {
-    every id in result.approved { not (old state).glossary.would_undo_a_veto(project, id) }
+  claim every key: (Text, Text, Text), other: (Text, Text, Text), chapter: Int {
+    if succeeds
+        and (old state).glossary.is_well_filed()
+        and key.0 == project
+        and result.approved.has(key.2) {
+      not (old state).glossary.would_undo_veto(key, other, chapter)
+    }
+  } by {
+    glossary.only_a_repeat_undoes_a_veto((old state).glossary, key, other, chapter)
   }
 
-  // None is skipped that could have been approved.
+  // None is skipped that could have been approved, unless it repeats a veto.
   claim if succeeds {
-    every id in chosen.ids { not state.glossary.could_approve(project, id) }
+    every id in chosen.ids {
+      not state.glossary.could_approve(project, id)
+        or (old state).glossary.repeats_a_veto(project, id)
+    }
   }
 
   state.glossary.approve_each(state.projects.writer(tx, project), chosen.ids, tx.now)

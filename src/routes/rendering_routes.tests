@@ -561,3 +561,16 @@ test "a list skips words that were vetoed in any of their chapters, which can be
     expect has_outcome(team.approve_each([again]), [], [(again, "already_approved")])
   })
 }
+
+test "a list compares vetoed texts as terms are compared, and only within one term and project" {
+  with_server(() => {
+    (team, other) = (Team.new(), Team.new("other"))
+    retyped = team.submit("WARDEN", " veille  d'Om\u{ad}bre", 0, 1_000_000)
+    _ = team.veto(team.approved("Warden", "Veille d'Ombre", 3, 3))  // The veto may come later.
+    _ = other.veto(other.submit("Keep", "Veille d'Ombre", 3, 3))
+    curled = team.submit("Warden", "Veille d’Ombre", 3, 3)
+    keep = team.submit("Keep", "Veille d'Ombre", 3, 3)
+    reply = team.approve_each([retyped, curled, keep])
+    expect has_outcome(reply, [curled, keep], [(retyped, "vetoed_before")])
+  })
+}
