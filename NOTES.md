@@ -1,7 +1,7 @@
 # Notes
 
 ## Open questions about the spec
-None.
+- Should other characters that show nothing be refused too? A text of just a Hangul filler (U+3164), a blank Braille cell (U+2800) or a tag character is still accepted, since the ticket lists only spaces, marks of layout, joiners and variation selectors. An editor can reject one.
 
 ## Rules that must always hold
 1. When I look a term up, I get the approved rendering with the narrowest scope that covers my chapter, or I'm told that there's none.
@@ -25,7 +25,8 @@ None.
 
 ## Other rules
 - A scope includes both of its ends. Chapters are whole numbers from 0, for a prologue, to 1,000,000.
-- A title, a language, a term or a rendering is one line of up to 200 characters. A note, or the reason for a veto or a rejection, has up to 2,000. One line means no control characters and not just spaces, so invisible characters and U+2028 are let through.
+- A title, a language, a term or a rendering is one line of up to 200 characters. A note, or the reason for a veto or a rejection, has up to 2,000. One line means no control characters, U+2028 or U+2029, and something besides spaces, marks of layout, joiners and variation selectors. The joiners are U+200C, U+200D and U+034F.
+- An older title, language, term or text that's invisible, or has U+2028 or U+2029, still works, and can be looked up. A draft with one can be submitted as it is, but a rewrite has to mend it.
 - Two terms are the same if they differ only in case, spacing, invisible marks of layout such as a soft hyphen, or the way that an accent was typed. The accent itself counts, and so do punctuation, a letter's width, joiners and variation selectors, which makes "Kel'tha" and "Kel’tha" two terms. The name "Will" and the word "will" are one term, unless a team writes "Will (name)".
 - Case follows Unicode's default rules and not the project's language, so "Straße" and "STRASSE" are one term, but the Turkish "Işık" and "IŞIK" are two.
 - With a join code set, it's checked before anything else in the body, and a `code` that isn't text is a wrong one. With none set, `code` is ignored.

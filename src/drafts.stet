@@ -4,7 +4,7 @@ import error
 import server/store { Page }
 import ./paging { Paging }
 import ./projects { Member, Projects }
-import ./proposal { Proposal }
+import ./proposal { NewProposal, Proposal }
 import ./quotas { Quotas }
 import ./words
 
@@ -87,7 +87,7 @@ pub fn a_walk_has_just_own_drafts(drafts: Drafts, shelf: (Text, Text)) -> ProofO
   proof_only(every key in keys { (key.0, key.1) == shelf })
 }
 
-pub fn Drafts.add(edit self, member: Member, id: Str, take draft: Proposal, quotas: Quotas) {
+pub fn Drafts.add(edit self, member: Member, id: Str, take draft: NewProposal, quotas: Quotas) {
   // Only the member's own drafts on this project count against them.
   spec own_count = (old self).count_of(member.project_id, member.user_id)
   claim succeeds == (member.role == :translator and own_count < quotas.drafts)
@@ -100,7 +100,7 @@ pub fn Drafts.add(edit self, member: Member, id: Str, take draft: Proposal, quot
   @rows.insert(key_of(member, id), draft)
 }
 
-pub fn Drafts.replace(edit self, member: Member, id: Str, take draft: Proposal) {
+pub fn Drafts.replace(edit self, member: Member, id: Str, take draft: NewProposal) {
   claim succeeds == (old self).has_own(member, id)
   claim if succeeds { @is_after_setting(old self, own_key(member, id), old draft) }
 

@@ -8,7 +8,7 @@ import json { Json }
 import server/http { Response, SignedIn }
 import server/saved_state { Tx }
 import ./paging { Paging }
-import ./proposal { Proposal }
+import ./proposal { NewProposal }
 import ./quotas { Quotas }
 import ./routes/chapter_routes
 import ./routes/draft_routes
@@ -45,10 +45,10 @@ pub type ChapterCall =
   | check_translation(chapter_routes.Manuscript)
 
 pub type DraftCall =
-  | create(Text, Proposal, Quotas)
+  | create(Text, NewProposal, Quotas)
   | list(draft_routes.Search, Paging)
   | show(Text)
-  | rewrite(Text, Proposal)
+  | rewrite(Text, NewProposal)
   | discard(Text)
   | submit(Text, Quotas)
 
@@ -207,7 +207,7 @@ pub fn saving_ignores_other_peoples_drafts(
   key: (Text, Text, Text),
   asker: Asker,
   id: Str,
-  draft: Proposal,
+  draft: NewProposal,
   quotas: Quotas,
 ) -> ProofOnly<Bool> fails nothing {
   proved require differ_only_in_draft_at(one, other, key)

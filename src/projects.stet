@@ -4,7 +4,7 @@ import server/http { SignedIn }
 import server/saved_state { Tx }
 import server/store { Page }
 import ./paging { Paging }
-import ./words { Phrase }
+import ./words { NewPhrase, Phrase }
 
 pub type Role = translator | editor | author
 
@@ -138,8 +138,8 @@ pub fn Projects.create(
   edit self,
   tx: Tx,
   id: Str,
-  title: Phrase,
-  language: Phrase,
+  title: NewPhrase,
+  language: NewPhrase,
   take owner_seat: Seat,
 ) {
   if @by_id.count_by(it => it.owner, tx.user_id) >= max_projects_owned {

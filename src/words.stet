@@ -1,8 +1,11 @@
 // The kinds of text that people send.
 import unicode
 
-// A title, a term or its rendering.
+// A title, a term or its rendering, as it may be stored or looked up.
 pub type Phrase = Text where is_phrase(it), "must be one line of 1 to 200 characters, and not blank"
+
+// One that's being written now. Some that are already stored wouldn't pass.
+pub type NewPhrase = Phrase where is_legible(it), "must be one line, and not invisible"
 
 // The reason for a choice.
 pub type Note = Text where it.char_count() <= 2_000, "can have up to 2,000 characters"
@@ -24,6 +27,18 @@ fn is_phrase(text: Str) -> Bool {
 
 expect is_phrase(each("a", "Grey Warden", "灰の番人", "é".repeat(200)))
 expect not is_phrase(each("", " ", "\u{3000}", "a\nb", "é".repeat(201)))
+
+pub fn is_legible(phrase: Str) -> Bool {
+  phrase.chars.any(c => not is_invisible(c))
+    and not phrase.chars.any(c => c is '\u{2028}' | '\u{2029}')
+}
+
+fn is_invisible(c: Char) -> Bool {
+  is_joiner = c is '\u{200c}' | '\u{200d}' | '\u{34f}'
+  selects_variant = c is '\u{fe00}'..='\u{fe0f}' | '\u{e0100}'..='\u{e01ef}'
+  selects_mongolian_variant = c is '\u{180b}'..='\u{180d}' | '\u{180f}'
+  c.is_space() or is_layout_mark(c) or is_joiner or selects_variant or selects_mongolian_variant
+}
 
 // Two terms are the same if their keys are. Case, spacing, marks of layout and the way that an
 // accent was typed make no difference.

@@ -1,6 +1,6 @@
 #!/usr/bin/env python3
-# Starts the built server on data from the release before rejections. It has a draft, and a
-# submitted, an approved and a vetoed rendering. The archive also has that release's lists of them.
+# Starts the built server on data from earlier releases.
+import contextlib
 import http.client
 import json
 import os
@@ -9,34 +9,48 @@ import zipfile
 from pathlib import Path
 
 
-def call(token, path, body=None, status=200):
+def call(token, path, body=None, status=200, method=None):
     headers = {"content-type": "application/json"}
     if token:
         headers["authorization"] = f"Bearer {token}"
     connection = http.client.HTTPConnection("127.0.0.1", int(os.environ["PORT"]), timeout=60)
     if body is None:
-        connection.request("GET", path, None, headers)
+        connection.request(method or "GET", path, None, headers)
     else:
-        connection.request("POST", path, json.dumps(body), headers)
+        connection.request(method or "POST", path, json.dumps(body), headers)
     reply = connection.getresponse()
     assert reply.status == status, (path, reply.status)
-    return json.load(reply)
+    return None if status == 204 else json.load(reply)
 
 
 def log_in(name):
     return call(None, "/login", {"name": name, "password": "a long password"})["token"]
 
 
+# Unpacks an archive into a folder of the same name, and serves its data.
+@contextlib.contextmanager
+def serving(name):
+    zipfile.ZipFile(Path(__file__).with_name(f"{name}.zip")).extractall(name)
+    env = {**os.environ, "DATA": f"{name}/data"}
+    server = subprocess.Popen([os.environ["PROGRAM"]], stdout=subprocess.PIPE, env=env)
+    try:
+        assert server.stdout.readline(), "the server didn't start"
+        yield Path(name)
+    finally:
+        server.terminate()
+        server.wait()
+
+
 os.umask(0o077)
-zipfile.ZipFile(Path(__file__).with_name("before_rejections.zip")).extractall()
-server = subprocess.Popen([os.environ["PROGRAM"]], stdout=subprocess.PIPE, env={**os.environ, "DATA": "data"})
-try:
-    assert server.stdout.readline(), "the server didn't start"
+
+# It has a draft, and a submitted, an approved and a vetoed rendering. The archive also has that
+# release's lists of them.
+with serving("before_rejections") as folder:
     ed, tam = log_in("ed"), log_in("tam")
     book = "/projects/" + call(ed, "/projects")["projects"][0]["id"]
-    assert call(tam, f"{book}/drafts") == json.loads(Path("drafts.json").read_text())
+    assert call(tam, f"{book}/drafts") == json.loads((folder / "drafts.json").read_text())
 
-    before = json.loads(Path("renderings.json").read_text())["renderings"]
+    before = json.loads((folder / "renderings.json").read_text())["renderings"]
     assert call(ed, f"{book}/renderings")["renderings"] == [{**it, "rejected": None} for it in before]
 
     [approved] = [it for it in before if it["status"] == "approved"]
@@ -48,6 +62,21 @@ try:
 
     assert call(ed, f"{book}/renderings/{approved['id']}/reject", {})["status"] == "rejected"
     assert call(ed, f"{book}/approve", {"ids": [twin]})["approved"] == [twin]
-finally:
-    server.terminate()
-    server.wait()
+
+# Its release accepted words that are invisible, or that have a line or paragraph separator.
+with serving("invisible_words"):
+    ed, tam, ada = log_in("ed"), log_in("tam"), log_in("ada")
+    book = "/projects/" + call(ed, "/projects")["projects"][0]["id"]
+    assert ("\u200b", "a\u2028b") in [(it["title"], it["language"]) for it in call(ada, "/projects")["projects"]]
+
+    broken, blank = call(tam, f"{book}/drafts")["drafts"]
+    assert call(tam, f"{book}/drafts/{broken['id']}")["text"] == "a\u2028b"
+    call(tam, f"{book}/drafts/{broken['id']}", status=204, method="DELETE")
+    assert call(tam, f"{book}/drafts/{blank['id']}/submit", {}, 201)["text"] == "\ufe0f"
+    assert call(ed, f"{book}/lookup?term=%E2%80%8D&chapter=3")["text"] == "a\u2029b"
+
+    warden = f"{book}/lookup?term=Warden&chapter=3"
+    invisible = call(ed, warden)
+    assert invisible["text"] == "\u200b"
+    call(ed, f"{book}/renderings/{invisible['id']}/reject", {})
+    assert call(ed, warden)["text"] == "Hüter"

@@ -6,7 +6,7 @@ import server/saved_state { Tx }
 import server/verbs { Verbs }
 import ../ids
 import ../paging { Paging }
-import ../proposal { Proposal }
+import ../proposal { NewProposal, Proposal }
 import ../quotas { Quotas }
 import ../scope { Scope }
 import ../state { State, database }
@@ -39,7 +39,7 @@ fn draft_reply(id: Str, draft: Proposal) -> DraftReply {
   DraftReply { id, term, text, scope, note, revises }
 }
 
-fn create(caller: SignedIn<Text>, request: Request, project: Str, draft: Proposal) -> Response {
+fn create(caller: SignedIn<Text>, request: Request, project: Str, draft: NewProposal) -> Response {
   (id, quotas) = (ids.new(), Given<Quotas>.get())
   database.write(request, caller, (state, tx) => {
     answer_create(edit state, tx, project, id, draft, quotas)
@@ -51,7 +51,7 @@ pub fn answer_create(
   tx: Tx,
   project: Str,
   id: Str,
-  draft: Proposal,
+  draft: NewProposal,
   quotas: Quotas,
 ) -> Response {
   claim succeeds
@@ -115,7 +115,7 @@ fn rewrite(
   request: Request,
   project: Str,
   id: Str,
-  draft: Proposal,
+  draft: NewProposal,
 ) -> Response {
   database.write(request, caller, (state, tx) => answer_rewrite(edit state, tx, project, id, draft))
 }
@@ -125,7 +125,7 @@ pub fn answer_rewrite(
   tx: Tx,
   project: Str,
   id: Str,
-  draft: Proposal,
+  draft: NewProposal,
 ) -> Response {
   claim succeeds
     == (can_reach(old state, project, tx.user_id, id)

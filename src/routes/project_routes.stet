@@ -8,7 +8,7 @@ import ../ids
 import ../paging { Paging }
 import ../projects { Member, Projects, Role, Seat }
 import ../state { State, database }
-import ../words { Phrase }
+import ../words { NewPhrase }
 
 pub fn add_routes(edit router: http.Router<Text>) {
   router.write("POST /projects", create)
@@ -33,7 +33,7 @@ fn project_reply(all: Projects, member: Member) -> ProjectReply {
   }
 }
 
-pub data NewProject is Json { title: Phrase, language: Phrase, role: Role }
+pub data NewProject is Json { title: NewPhrase, language: NewPhrase, role: Role }
 
 fn create(caller: SignedIn<Text>, request: Request, new: NewProject) -> Response {
   id = ids.new()
