@@ -1,4 +1,4 @@
-import ./samples { member, sample_teams, warden }
+import ./samples { member, sample_teams, new_warden, warden }
 
 test "the rule refuses a change to a draft by anyone but its translator" {
   (user_id, owner_id) = (each("translator", "colleague", "author"), each("translator", "author"))
@@ -12,11 +12,11 @@ test "the rule refuses a change to a draft by anyone but its translator" {
 test "a translator has at most 10,000 drafts, and nobody else's count" {
   var drafts = Drafts.new()
   translator = member("translator")
-  for i in 0..10_000 { drafts.add(translator, "{i}", warden(1, 1), Quotas {}) }
-  expect drafts.add(translator, "more", warden(1, 1), Quotas {}) fails error.Error {
+  for i in 0..10_000 { drafts.add(translator, "{i}", new_warden(1, 1), Quotas {}) }
+  expect drafts.add(translator, "more", new_warden(1, 1), Quotas {}) fails error.Error {
     status: 409,
     ..,
   }
 
-  drafts.add(member("colleague"), "more", warden(1, 1), Quotas {})
+  drafts.add(member("colleague"), "more", new_warden(1, 1), Quotas {})
 }

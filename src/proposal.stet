@@ -1,6 +1,6 @@
 import json { Json }
 import ./scope { Scope }
-import ./words { Note, Phrase }
+import ./words { NewPhrase, Note, Phrase }
 
 // What a translator writes: that in these chapters, `term` should come out as `text`.
 // `revises` is the id of a vetoed or rejected rendering that this is meant to replace.
@@ -14,10 +14,25 @@ pub data Proposal {
 
 pub Proposal is Json
 
-// One that's being written now, so its term and its text are each a `words.NewPhrase`.
-pub type NewProposal = Proposal
-  where words.is_legible(it.term) and words.is_legible(it.text),
-    "the term and the text must each be one line, and not invisible"
+// One that's being written now.
+pub data NewProposal {
+  term: NewPhrase,
+  text: NewPhrase,
+  scope: Scope,
+  note: Note = "",
+  revises: Text? = none,
+}
+
+pub NewProposal is Json
+
+pub fn NewProposal.to_stored(self) -> Proposal {
+  // The claims about saving a draft rest on this.
+  claim result.term == @term and result.text == @text and result.scope == @scope
+  claim result.note == @note and result.revises == @revises
+
+  NewProposal { term, text, scope, note, revises } = self
+  Proposal { term, text, scope, note, revises }
+}
 
 // What a search looks through. No key has a line break, so a match is within one of the two.
 pub fn Proposal.search_text(self) -> Text { "{words.key(@term)}\n{words.key(@text)}" }

@@ -1,7 +1,7 @@
 // Helpers for tests that need no server.
 import server/saved_state
 import ./projects { Member, Projects, Role, Seat }
-import ./proposal { Proposal }
+import ./proposal { NewProposal, Proposal }
 import ./scope { Chapter, Scope }
 
 // The project "book", with one person in each role, whose id is that role's name, and a second
@@ -20,6 +20,8 @@ pub fn member(user_id: Str) -> Member {
   sample_teams().writer(saved_state.fake_tx(user_id, Moment.epoch()), "book")
 }
 
-pub fn warden(first: Chapter, last: Chapter) -> Proposal {
-  Proposal { term: "warden", text: "Wächter", scope: Scope { first, last } }
+pub fn new_warden(first: Chapter, last: Chapter) -> NewProposal {
+  NewProposal { term: "warden", text: "Wächter", scope: Scope { first, last } }
 }
+
+pub fn warden(first: Chapter, last: Chapter) -> Proposal { new_warden(first, last).to_stored() }

@@ -2,7 +2,7 @@
 // right states and for the right person, since a rule that compared nothing would be proved too.
 import ./projects { Seat }
 import ./quotas { Quotas }
-import ./samples { member, sample_teams, warden }
+import ./samples { member, sample_teams, new_warden, warden }
 
 const epoch = Moment.epoch()
 
@@ -25,7 +25,8 @@ fn broken_rule(user_id: Str, before: State, after: State) -> Text? {
 }
 
 test "a change that's made as someone else is refused" {
-  drafted = sample_after(it => it.drafts.add(member("translator"), "2", warden(1, 9), Quotas {}))
+  drafted =
+    sample_after(it => it.drafts.add(member("translator"), "2", new_warden(1, 9), Quotas {}))
   expect broken_rule("translator", sample(), drafted) is none
   expect broken_rule("colleague", sample(), drafted) == "only its translator changes a draft"
 

@@ -28,7 +28,7 @@ fn is_phrase(text: Str) -> Bool {
 expect is_phrase(each("a", "Grey Warden", "灰の番人", "é".repeat(200)))
 expect not is_phrase(each("", " ", "\u{3000}", "a\nb", "é".repeat(201)))
 
-pub fn is_legible(phrase: Str) -> Bool {
+fn is_legible(phrase: Str) -> Bool {
   phrase.chars.any(c => not is_invisible(c))
     and not phrase.chars.any(c => c is '\u{2028}' | '\u{2029}')
 }

@@ -14,12 +14,9 @@ import ../words { SearchText }
 import ./rendering_routes { rendering_reply }
 
 pub fn add_routes(edit router: http.Router<Text>) {
-  // allow(mass-assignment): a Proposal has only what its translator writes.
   router.write("POST /projects/:project/drafts", create)
   router.read("GET /projects/:project/drafts", list)
   router.read("GET /projects/:project/drafts/:id", show)
-
-  // allow(mass-assignment): a Proposal has only what its translator writes.
   router.write("PUT /projects/:project/drafts/:id", rewrite)
   router.write("DELETE /projects/:project/drafts/:id", discard)
   router.write("POST /projects/:project/drafts/:id/submit", submit)
@@ -59,13 +56,14 @@ pub fn answer_create(
       and (old state).drafts.count_of(project, tx.user_id) < quotas.drafts
       and (old state).glossary.may_revise(project, words.key(draft.term), draft.revises))
   claim if succeeds {
-    state.drafts.is_after_setting((old state).drafts, (project, tx.user_id, id), draft)
+    state.drafts.is_after_setting((old state).drafts, (project, tx.user_id, id), draft.to_stored())
   }
 
   member = state.projects.writer(tx, project)
   state.drafts.add(member, id, draft, quotas)
-  state.glossary.check_revision(member, draft)
-  Created(draft_reply(id, draft)).respond()
+  saved = draft.to_stored()
+  state.glossary.check_revision(member, saved)
+  Created(draft_reply(id, saved)).respond()
 }
 
 pub data Search is http.Query { q: SearchText = "" }
@@ -131,13 +129,14 @@ pub fn answer_rewrite(
     == (can_reach(old state, project, tx.user_id, id)
       and (old state).glossary.may_revise(project, words.key(draft.term), draft.revises))
   claim if succeeds {
-    state.drafts.is_after_setting((old state).drafts, (project, tx.user_id, id), draft)
+    state.drafts.is_after_setting((old state).drafts, (project, tx.user_id, id), draft.to_stored())
   }
 
   member = state.projects.writer(tx, project)
   state.drafts.replace(member, id, draft)
-  state.glossary.check_revision(member, draft)
-  http.json_of(200, draft_reply(id, draft))
+  saved = draft.to_stored()
+  state.glossary.check_revision(member, saved)
+  http.json_of(200, draft_reply(id, saved))
 }
 
 fn discard(caller: SignedIn<Text>, request: Request, project: Str, id: Str) -> Response {

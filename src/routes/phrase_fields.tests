@@ -28,7 +28,10 @@ test "words that are invisible or on two lines are refused, and change no draft"
     draft = team.draft("Keep", "Burg", 1, 40)
     before = team.translator.get("{team.path}/drafts").body
     for phrase in ["\u{200b}", "\u{ad}", " \u{200d}", "\u{fe0f}", "a\u{2028}b", "a\u{2029}b"] {
-      for reply in replies_to(team, draft, phrase) { expect is_refusal(reply, 400, "bad_request") }
+      replies = replies_to(team, draft, phrase)
+      expect replies.all(reply => is_refusal(reply, 400, "bad_request"))
+      expect replies.map(reply => reply.text_at("field"))
+        == ["title", "language", "term", "term", "text", "text"]
     }
 
     expect team.translator.get("{team.path}/drafts").body == before
