@@ -5,8 +5,8 @@
 
 ## Rules that must always hold
 1. When I look a term up, I get the approved rendering with the narrowest scope that covers my chapter, or I'm told that there's none.
-2. A lookup never ends in a tie: no two approved renderings of a term have overlapping scopes of equal length.
-3. What I've vetoed never applies again, and I can veto anything that's submitted or approved.
+2. A lookup never ends in a tie: no two approved renderings of a term have overlapping scopes of equal length, unless the first release's data was upgraded into such a pair.
+3. A rendering that I've vetoed never applies again, and I can veto anything that's submitted or approved.
 4. Nobody else sees my drafts, and the author can't even tell that they exist.
 5. Only a translator submits, only an editor approves and only an author vetoes, and what was submitted is never reworded or lost.
 6. Nobody outside my project sees or changes anything in it.
@@ -14,7 +14,7 @@
 8. With a join code set, nobody gets an account without it.
 9. Once I've changed my password, neither the old one nor any earlier token gets anyone in, though a read that has already begun can finish a few seconds later.
 10. Only an editor rejects, under their own name, and what's rejected never applies or changes again.
-11. A chapter's glossary and a check name exactly the rendering that a lookup gives for that term and chapter, and the glossary leaves none out.
+11. A chapter's glossary and a check name exactly the rendering that a lookup gives for that term and chapter, and the glossary leaves none out. The one exception is the Greek term from the first release's data that README.md describes.
 12. A check changes nothing, and my unpublished chapter reaches no file or log.
 13. No draft, even my own, makes any difference to a chapter's glossary or to a check.
 14. When I approve a list of renderings, nothing changes but those that the reply lists as `approved`, and they're saved together or not at all.
@@ -27,7 +27,7 @@
 - A scope includes both of its ends. Chapters are whole numbers from 0, for a prologue, to 1,000,000.
 - A title, a language, a term or a rendering is one line of up to 200 characters. A note, or the reason for a veto or a rejection, has up to 2,000. One line means no control characters, U+2028 or U+2029, and something besides spaces, marks of layout, joiners and variation selectors. The joiners are U+200C, U+200D and U+034F.
 - An older title, language, term or text that's invisible, or has U+2028 or U+2029, still works, and can be looked up. A draft with one can be submitted as it is, but a rewrite has to mend it.
-- Two terms are the same if they differ only in case, spacing, invisible marks of layout such as a soft hyphen, or the way that an accent was typed. The accent itself counts, and so do punctuation, a letter's width, joiners and variation selectors, which makes "Kel'tha" and "Kel’tha" two terms. The name "Will" and the word "will" are one term, unless a team writes "Will (name)".
+- Two terms are the same if they differ only in case, the amount and kind of spacing, invisible marks of layout such as a soft hyphen, or the way that an accent was typed. The accent itself counts, and so do a missing space, punctuation, a letter's width, joiners and variation selectors, which makes "Kel'tha" and "Kel’tha" two terms. The name "Will" and the word "will" are one term. Writing "Will (name)" keeps them apart in lookups, but a check then looks for it with its brackets.
 - Case follows Unicode's default rules and not the project's language, so "Straße" and "STRASSE" are one term, but the Turkish "Işık" and "IŞIK" are two.
 - With a join code set, it's checked before anything else in the body, and a `code` that isn't text is a wrong one. With none set, `code` is ignored.
 - Guesses at the join code aren't slowed, so it has to be one that can't be guessed.
@@ -56,6 +56,6 @@
 - In a check, a digit is a decimal digit of any script. An apostrophe, a hyphen or a joiner ends a word. A mark of layout doesn't, even if it's a zero-width space.
 - In a check, "ー" and the half-width sound marks count as Katakana, so "Warden" is found in "マスターWarden".
 - In a check, a mark on a character that's a word by itself, such as a variation selector, is part of that character. So spacing after the mark is ignored too.
-- A word that's vetoed for some chapters is `refused` in the others too, unless it applies there.
+- A word that's vetoed for some chapters is `refused` in the others too, unless it applies there, or its term has no submitted, approved or vetoed rendering there and so isn't looked for.
 - A term or a text that has nothing but marks of layout is never found by a check.
 - The quotas are 1,000 projects for an owner, 1,000 people on a team, 10,000 drafts for a translator on a project, 50,000 renderings on a project and 5,000 of one term. Vetoed and rejected renderings count. Going over gets 409, and a draft that can't be submitted is kept.

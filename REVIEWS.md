@@ -1,5 +1,7 @@
 # Reviews
 
+Nothing below is still open. The bug is fixed, as are the stolen token, the curly apostrophe and the list that approved vetoed words. The owner settled the other questions as built, and README.md gives those limits.
+
 ## 2027-01-07, of 09134ec
 
 One bug, in the check. I found none in lookups, approvals, vetoes, privacy or storage.
