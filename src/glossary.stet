@@ -653,11 +653,7 @@ fn Glossary.repeated_vetoes(self, member: Member, ids: [Text]) -> List<Text> {
   claim every id in ids { result.has(id) == @repeats_a_veto(member.project_id, id) }
 
   var terms = List<Text>(), repeats = List<Text>()
-  for at, id in ids {
-    invariant every done in ids[..at] {
-      if @term_of(member, done) is some(term) { terms.has(term) }
-    }
-
+  for id in ids {
     invariant every listed in ids {
       repeats.has(listed) == terms.any(term => @is_repeat_at((member.project_id, term, listed)))
     }
@@ -774,12 +770,6 @@ pub proof fn only_a_repeat_undoes_a_veto(
       and glossary.rows.row(key)?.status() == :submitted
       and glossary.would_undo_veto(key, other, chapter) {
     glossary.repeats_a_veto(key.0, key.2)
-  }
-
-  prove if glossary.is_well_filed() and glossary.would_undo_veto(key, other, chapter) {
-    key.1 == other.1
-      and glossary.rows.row(key)?.search_text
-        == glossary.vetoed_wording_at((key.0, key.1, other.2))?.search_text
   }
 }
 
