@@ -2,6 +2,7 @@
 
 ## Open questions about the spec
 - Should other characters that show nothing be refused too? A text of just a Hangul filler (U+3164), a blank Braille cell (U+2800) or a tag character is still accepted, since the ticket lists only spaces, marks of layout, joiners and variation selectors. An editor can reject one.
+- Should a check get a higher CPU limit? One with a reply of tens of megabytes can get 500 `over_cpu`, if it reaches the quarter of a second just as that's being sent. A higher limit would mend that, but would also put off the 429 that stops one person's long checks from crowding out everyone else's.
 
 ## Rules that must always hold
 1. When I look a term up, I get the approved rendering with the narrowest scope that covers my chapter, or I'm told that there's none.

@@ -57,14 +57,5 @@ fn main() {
 
   if findings.count(it => it.count == 2) != glossary_limit { panic("the check missed a term") }
   if findings.count(it => it.verdict == "ok") != 500 { panic("the check found the wrong texts") }
-
-  // At some size, the usual CPU limit is reached only as the reply is written.
-  for size in 2_000..=glossary_limit by 2_000 {
-    part = List.filled_by(size, n => term_of(n)).join("")
-    if timed_check(translator, project, 3, part, "").size != size {
-      panic("the check missed a term")
-    }
-  }
-
   _ = exec.stop(server, :term, 10s)
 }

@@ -1,6 +1,6 @@
 // What everyone on a project can ask about a whole chapter.
 import json { Json }
-import server/http { Request, SignedIn }
+import server/http { Request, Response, SignedIn }
 import server/verbs { Verbs }
 import ../checking { Finding }
 import ../paging { Paging }
@@ -61,8 +61,9 @@ fn check_translation(
   request: Request,
   project: Str,
   sent: Manuscript,
-) -> Report {
-  database.read(request, state => answer_check(state, caller, project, sent))
+) -> Response {
+  // The reply can be 45 MB, and only work inside the read may outlast the CPU limit.
+  database.read(request, state => http.json_of(200, answer_check(state, caller, project, sent)))
 }
 
 pub fn answer_check(
