@@ -51,10 +51,19 @@ pub fn is_refusal(reply: Reply, status: Int, code: Str) -> Bool {
   reply.status() == status and reply.text_at("error") == code
 }
 
-pub fn proposal(term: Str, text: Str, first: Int, last: Int, revises: Str? = none) -> Text {
+pub fn proposal(
+  term: Str,
+  text: Str,
+  first: Int,
+  last: Int,
+  revises: Str? = none,
+  note: Str? = none,
+) -> Text {
   scope = json.object().put("first", first).put("last", last)
-  body = json.object().put("term", term).put("text", text).object("scope", scope)
-  if revises is some(id) { body.put("revises", id).finish() } else { body.finish() }
+  var body = json.object().put("term", term).put("text", text).object("scope", scope)
+  if revises is some(id) { body = body.put("revises", id) }
+  if note is some(remark) { body = body.put("note", remark) }
+  body.finish()
 }
 
 // Has the translator save a draft, and returns its address.

@@ -1,6 +1,6 @@
 import tasks
 import server/scenarios { Reply, anonymous }
-import ../scenes { Team, is_refusal, manuscript, sign_up, with_server }
+import ../scenes { Team, is_refusal, manuscript, proposal, sign_up, with_server }
 
 with scenarios
 
@@ -43,6 +43,21 @@ test "a chapter's glossary has what a lookup gives for each term" {
 
     expect texts_in(glossary_of(team, "chapter=13")) == ["Grauer Hüter", "Burg", "Hüterin"]
     expect glossary_of(team, "chapter=41").body == `{"renderings":[],"total":0,"next":null}`
+  })
+}
+
+test "a lookup and a chapter's glossary show a revision's note, and what it revises" {
+  with_server(() => {
+    team = Team.new()
+    vetoed = team.veto(team.submit("Warden", "Wärter", 1, 40)).text_at("id")
+    revision = proposal("Warden", "Hüter", 1, 40, revises: vetoed, note: "From the saga")
+    id = team.translator.post("{team.path}/drafts", revision).text_at("id")
+    expect team.translator.post("{team.path}/drafts/{id}/submit", "").status() == 201
+    expect team.approve("{team.path}/renderings/{id}").status() == 200
+
+    answer = team.author.get("{team.path}/lookup?term=Warden&chapter=3")
+    expect answer.text_at("note") == "From the saga" and answer.text_at("revises") == vetoed
+    expect glossary_of(team, "chapter=3").json_at("renderings.0") == answer.body
   })
 }
 
@@ -252,7 +267,7 @@ test "a check takes texts of 100,000 characters however they're spelled, and oth
     expect check_escaped(team, "{wardens}.", faces).status() == 400
     expect check_escaped(team, wardens, "{faces}😀").status() == 400
 
-    draft = scenes.proposal("Ash", "Asche", 1, 40).pad_end(70_000)
+    draft = proposal("Ash", "Asche", 1, 40).pad_end(70_000)
     expect team.translator.post("{team.path}/drafts", draft).status() == 413
   })
 }
@@ -264,6 +279,14 @@ test "a check's text that's far too long gets the same refusal as one that's jus
     expect is_refusal(team.check(3, text), 400, "bad_request")
     expect is_refusal(team.check(3, "", text), 400, "bad_request")
     expect anonymous().post("{team.path}/check", manuscript(3, text)).status() == 401
+  })
+}
+
+test "a check whose body is too large to read is told how long a text can be" {
+  with_server(() => {
+    refusal = Team.new().check(3, "a".repeat(3_000_000))
+    expect is_refusal(refusal, 400, "bad_request")
+    expect refusal.text_at("message") == "Each text can have up to 100,000 characters."
   })
 }
 

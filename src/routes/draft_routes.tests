@@ -36,6 +36,18 @@ test "a draft needs words, and a scope that runs forward" {
   })
 }
 
+test "a draft's note can have 2,000 characters, and no more" {
+  with_server(() => {
+    (team, longest) = (Team.new(), "𝄞".repeat(2_000))
+    path = "{team.path}/drafts"
+    refusal = team.translator.post(path, proposal("Warden", "Hüter", 1, 40, note: "{longest}𝄞"))
+    expect refusal.status() == 400 and refusal.text_at("field") == "note"
+
+    saved = team.translator.post(path, proposal("Warden", "Hüter", 1, 40, note: longest))
+    expect saved.status() == 201 and saved.text_at("note") == longest
+  })
+}
+
 test "drafts are listed by term, a page at a time, and can be searched" {
   with_server(() => {
     team = Team.new()
@@ -81,6 +93,25 @@ test "a translator who is made an author loses sight of their drafts until they 
 
     _ = team.set_role("salt-translator", "translator")
     expect team.translator.get(draft).text_at("text") == "Wächter"
+  })
+}
+
+test "a translator who is taken off the team can't get a draft back by repeating its request" {
+  with_server(() => {
+    team = Team.new()
+    (path, body) = ("{team.path}/drafts", proposal("Warden", "Hüter", 1, 40))
+    user_id = team.set_role("salt-translator", "translator").text_at("id")
+    retrying = team.translator.with_header("idempotency-key", "k")
+    id = retrying.post(path, body).text_at("id")
+
+    expect team.editor.delete("{team.path}/members/{user_id}").status() == 204
+    repeat = retrying.post(path, body)
+    expect is_refusal(repeat, 409, "already_done")
+    expect not repeat.contains("Warden") and not repeat.contains("Hüter")
+
+    expect team.set_role("salt-translator", "translator").status() == 200
+    listed = team.translator.get(path)
+    expect listed.int_at("drafts.size") == 1 and listed.text_at("drafts.0.id") == id
   })
 }
 

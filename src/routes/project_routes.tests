@@ -15,6 +15,19 @@ test "anyone who is signed in can start a project" {
   })
 }
 
+test "my projects are listed a page at a time" {
+  with_server(() => {
+    (ann, body) = (sign_up("ann"), `{"title":"The Salt Road","language":"German","role":"author"}`)
+    ids = List.filled_by(3, _ => ann.post("/projects", body).text_at("id"))
+    first = ann.get("/projects?limit=2")
+    second = ann.get("/projects?limit=2&from={first.text_at("next")}")
+    expect first.int_at("projects.size") == 2 and second.int_at("projects.size") == 1
+    expect second.json_at("next") == "null"
+    expect ids.all(id => first.contains(id) or second.text_at("projects.0.id") == id)
+    for limit in [0, 201] { expect ann.get("/projects?limit={limit}").status() == 400 }
+  })
+}
+
 test "a token works until its holder logs out" {
   with_server(() => {
     (first, second) = (sign_up("ann"), log_in("ann"))

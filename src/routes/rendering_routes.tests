@@ -1,7 +1,7 @@
 import json
 import tasks
 import server/scenarios { Reply }
-import ../scenes { Team, id_of, is_refusal, selection, sign_up, with_server }
+import ../scenes { Team, id_of, is_refusal, proposal, selection, sign_up, with_server }
 
 with scenarios
 
@@ -238,6 +238,46 @@ test "rejecting a draft is refused just as rejecting nothing is" {
   })
 }
 
+test "a decision on a rendering that has ended is told what ended it" {
+  with_server(() => {
+    team = Team.new()
+    (vetoed, rejected) = (team.submit("Keep", "Burg", 1, 40), team.submit("Keep", "Feste", 1, 40))
+    expect team.veto(vetoed).status() == 200 and team.reject(rejected).status() == 200
+    for (reply, code, message) in [
+      (team.approve(vetoed), "vetoed", "The author has vetoed it."),
+      (team.veto(vetoed), "vetoed", "It's already vetoed."),
+      (team.reject(vetoed), "vetoed", "The author has vetoed it."),
+      (team.approve(rejected), "rejected", "An editor has rejected it."),
+      (team.veto(rejected), "rejected", "An editor has rejected it."),
+      (team.reject(rejected), "rejected", "It's already rejected."),
+    ] {
+      expect is_refusal(reply, 409, code) and reply.text_at("message") == message
+    }
+  })
+}
+
+test "the reason for a veto or a rejection can have 2,000 characters, and no more" {
+  with_server(() => {
+    (team, longest) = (Team.new(), "𝄞".repeat(2_000))
+    for (member, action, status) in [
+      (team.author, "veto", "vetoed"),
+      (team.editor, "reject", "rejected"),
+    ] {
+      rendering = team.submit("Keep", "Burg", 1, 40)
+      path = "{rendering}/{action}"
+      refusal = member.post(path, json.object().put("reason", "{longest}𝄞").finish())
+      expect refusal.status() == 400 and refusal.text_at("field") == "reason"
+
+      huge = json.object().put("reason", "x".repeat(70_000)).finish()
+      expect is_refusal(member.post(path, huge), 413, "too_large")
+      expect status_of(team, rendering) == "submitted"
+
+      accepted = member.post(path, json.object().put("reason", longest).finish())
+      expect accepted.status() == 200 and accepted.text_at("{status}.reason") == longest
+    }
+  })
+}
+
 test "of a veto and a rejection that race with an approval, exactly one ends the rendering" {
   with_server(() => {
     team = Team.new()
@@ -288,6 +328,21 @@ test "the glossary is searched and counted by term, status and words, and never 
     expect found_by(team, "q=ard&status=approved") == ["Wächter"]
     expect found_by(team, "q=nebelh").is_empty()
     expect team.author.get("{team.path}/renderings?status=draft").status() == 400
+  })
+}
+
+test "a search finds part of a term or of a text, but not of a note or of both together" {
+  with_server(() => {
+    team = Team.new()
+    body = proposal("Warden", "Hüter", 1, 40, note: "From the saga")
+    ids = List.filled_by(2, _ => team.translator.post("{team.path}/drafts", body).text_at("id"))
+    expect team.translator.post("{team.path}/drafts/{ids[0]}/submit", "").status() == 201
+    for (q, matches) in [("hüt", 1), ("saga", 0), ("warden hüter", 0), ("warden\nhüter", 0)] {
+      for list in ["renderings", "drafts"] {
+        page = team.translator.get("{team.path}/{list}?q={q.percent_encode()}")
+        expect page.int_at("{list}.size") == matches
+      }
+    }
   })
 }
 
@@ -487,6 +542,17 @@ test "only an editor approves a list, and a bad list changes nothing" {
   })
 }
 
+test "a list that's empty is refused before its sender's role is looked at" {
+  with_server(() => {
+    team = Team.new()
+    path = "{team.path}/approve"
+    for (client, status) in [(team.translator, 403), (sign_up("outsider"), 404)] {
+      expect client.post(path, selection([])).status() == 400
+      expect client.post(path, selection(["1"])).status() == status
+    }
+  })
+}
+
 test "a list can have 200 ids, and no more" {
   with_server(() => {
     team = Book.new().team
@@ -505,6 +571,10 @@ test "a list that's far too long gets the same refusal as one that's just too lo
     ids = List.filled_by(each(201, 50_000), i => i.zero_pad(32))
     expect is_refusal(team.approve_each(ids), 400, "bad_request")
     expect scenarios.anonymous().post("{team.path}/approve", selection(ids)).status() == 401
+
+    of_long_id = team.approve_each(["x".repeat(70_000)])
+    expect is_refusal(of_long_id, 400, "bad_request")
+    expect of_long_id.text_at("message") == "The list can have up to 200 ids, in 64 KiB."
 
     // The route that approves one has no such rule.
     expect team.editor.post("{team.path}/renderings/1/approve", " ".repeat(70_000)).status() == 413
