@@ -55,14 +55,15 @@ pub fn Glossary.get(self, member: Member, id: Str) -> Rendering {
     if @rows.row((member.project_id, term, id)) is some(wanted) { succeeds and result == wanted }
   }
 
-  @find(member, id).1
+  error.found(@find(member, id)).1
 }
 
-fn Glossary.find(self, member: Member, id: Str) -> (RowKey, Rendering) {
-  claim if succeeds { result.0.0 == member.project_id and result.0.2 == id }
-  claim if succeeds { @rows.row(result.0) == result.1 }
+fn Glossary.find(self, member: Member, id: Str) -> (RowKey, Rendering)? {
+  claim if result is some((key, found)) {
+    key.0 == member.project_id and key.2 == id and @rows.row(key) == found
+  }
 
-  error.found(@rows.find(it => it.id, (member.project_id, id)))
+  @rows.find(it => it.id, (member.project_id, id))
 }
 
 fn Glossary.term_of(self, member: Member, id: Str) -> Text? {
@@ -70,7 +71,7 @@ fn Glossary.term_of(self, member: Member, id: Str) -> Text? {
     (result == term) == (@rows.row((member.project_id, term, id)) is not none)
   }
 
-  (key, _) = try @rows.find(it => it.id, (member.project_id, id))
+  (key, _) = try @find(member, id)
   key.1
 }
 

@@ -48,10 +48,13 @@ pub fn Glossary.approve_each(edit self, member: Member, ids: [Text], now: Moment
       continue
     }
 
-    _ = @approve(member, id, now) catch refusal {
-      // A 404 has no code until it's sent.
-      code = if refusal.status == 404 { "not_found" } else { refusal.client_code() }
-      approvals.skipped.push(Skipped { id, error: code })
+    (key, found) = @find(member, id) else {
+      approvals.skipped.push(Skipped { id, error: "not_found" })
+      continue
+    }
+
+    _ = @approve_row(key, found, Stamp { by: member.name, at: now }) catch refusal {
+      approvals.skipped.push(Skipped { id, error: refusal.client_code() })
       continue
     }
 

@@ -27,7 +27,12 @@ pub fn Glossary.approve(edit self, member: Member, id: Str, now: Moment) -> Rend
   claim if fails { identical(self, old self) }
 
   member.require_role(:editor)
-  (key, found) = @find(member, id)
+  (key, found) = error.found(@find(member, id))
+  @approve_row(key, found, Stamp { by: member.name, at: now })
+}
+
+// The caller has found the row, and checked the role. Each refusal has a code.
+fn Glossary.approve_row(edit self, key: RowKey, take found: Rendering, stamp: Stamp) -> Rendering {
   match found.status() {
     :submitted => {}
     :approved => fail error.conflict("It's already approved.", code: "already_approved")
@@ -42,7 +47,7 @@ pub fn Glossary.approve(edit self, member: Member, id: Str, now: Moment) -> Rend
     )
   }
 
-  approved = Rendering { ..found, approved: Stamp { by: member.name, at: now } }
+  approved = Rendering { ..found, approved: stamp }
   @rows.put(key, approved)
   approved
 }
@@ -69,7 +74,7 @@ pub fn Glossary.veto(edit self, member: Member, id: Str, reason: Note, now: Mome
   claim if fails { identical(self, old self) }
 
   member.require_role(:author)
-  (key, found) = @find(member, id)
+  (key, found) = error.found(@find(member, id))
   match found.status() {
     :submitted | :approved => {}
     :vetoed => fail error.conflict("It's already vetoed.", code: "vetoed")
@@ -103,7 +108,7 @@ pub fn Glossary.reject(edit self, member: Member, id: Str, reason: Note, now: Mo
   claim if fails { identical(self, old self) }
 
   member.require_role(:editor)
-  (key, found) = @find(member, id)
+  (key, found) = error.found(@find(member, id))
   match found.status() {
     :submitted | :approved => {}
     :vetoed => fail error.conflict("The author has vetoed it.", code: "vetoed")
