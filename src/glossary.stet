@@ -8,10 +8,10 @@ import error
 import json { Json }
 import server/store { Page }
 import ./paging { Paging }
-import ./projects { Member, Projects }
+import ./projects { Member, Projects, Role }
 import ./proposal { Proposal }
 import ./quotas { Quotas }
-import ./rendering { Rejection, Rendering, Stamp, Status, Veto }
+import ./rendering { Objection, Rendering, Stamp, Status }
 import ./scope { Scope, ties_begin_in_nearby_blocks }
 import ./words { Note, Phrase }
 

@@ -4,8 +4,7 @@ const epoch = Moment.epoch()
 
 // In the sample team, each person's name is their id.
 fn stamp_of(user_id: Str) -> Stamp { Stamp { by: user_id, at: epoch } }
-fn veto_of(user_id: Str) -> Veto { Veto { by: user_id, at: epoch, reason: "" } }
-fn rejection_of(user_id: Str) -> Rejection { Rejection { by: user_id, at: epoch, reason: "" } }
+fn objection_of(user_id: Str) -> Objection { Objection { by: user_id, at: epoch, reason: "" } }
 
 fn key_of(id: Str) -> RowKey { ("book", "warden", id) }
 
@@ -16,9 +15,9 @@ fn sample() -> Glossary {
   _ = glossary.approve(member("editor"), "approved", epoch - 1h)
   _ = glossary.submit(member("translator"), "tying", warden(6, 8), epoch, Quotas {})
   _ = glossary.submit(member("translator"), "vetoed", warden(1, 2), epoch, Quotas {})
-  _ = glossary.veto(member("author"), "vetoed", "", epoch)
+  _ = glossary.end(member("author"), "vetoed", :veto, "", epoch)
   _ = glossary.submit(member("translator"), "rejected", warden(1, 2), epoch, Quotas {})
-  _ = glossary.reject(member("editor"), "rejected", "Typo", epoch)
+  _ = glossary.end(member("editor"), "rejected", :rejection, "Typo", epoch)
   glossary
 }
 
@@ -84,7 +83,7 @@ test "the rules let only an editor approve, once, and never into a tie" {
 
 test "the rules let only an author veto, and nobody undo it" {
   user_id = each("translator", "editor", "author", "outsider")
-  (veto, stamp) = (veto_of(user_id), stamp_of(user_id))
+  (veto, stamp) = (objection_of(user_id), stamp_of(user_id))
   expect may_edit(user_id, each("submitted", "approved"), row => { row.vetoed = veto })
     == (user_id == "author")
   expect not may_edit(user_id, "vetoed", row => { row.vetoed = none })
@@ -93,13 +92,13 @@ test "the rules let only an author veto, and nobody undo it" {
 
 test "the rules let only an editor reject, and nobody change what's rejected" {
   user_id = each("translator", "editor", "author", "outsider")
-  rejection = rejection_of(user_id)
+  rejection = objection_of(user_id)
   expect may_edit(user_id, each("submitted", "approved"), row => { row.rejected = rejection })
     == (user_id == "editor")
   expect not may_edit(user_id, each("vetoed", "rejected"), row => { row.rejected = rejection })
   expect not may_edit(user_id, "rejected", row => { row.rejected = none })
   expect not may_edit(user_id, "rejected", row => { row.approved = stamp_of(user_id) })
-  expect not may_edit(user_id, "rejected", row => { row.vetoed = veto_of(user_id) })
+  expect not may_edit(user_id, "rejected", row => { row.vetoed = objection_of(user_id) })
 }
 
 test "the rules refuse a submission, an approval or a veto with another name or time on it" {
@@ -118,12 +117,13 @@ test "the rules refuse a submission, an approval or a veto with another name or 
   expect is_allowed("translator", glossary => glossary.rows.insert(key_of("new"), new)) == is_true
   expect may_edit("editor", "submitted", it => { it.approved = Stamp { by: editor, at } })
     == is_true
-  expect may_edit("author", "approved", it => { it.vetoed = Veto { by: author, at, reason: "" } })
-    == is_true
+  expect may_edit("author", "approved", it => {
+    it.vetoed = Objection { by: author, at, reason: "" }
+  }) == is_true
 }
 
 test "the rules refuse a rejection with another name or time on it" {
-  forged = each(rejection_of("colleague"), Rejection { ..rejection_of("editor"), at: epoch + 1ms })
+  forged = each(objection_of("colleague"), Objection { ..objection_of("editor"), at: epoch + 1ms })
   expect not may_edit("editor", "approved", row => { row.rejected = forged })
 }
 

@@ -7,6 +7,7 @@ import error
 import json { Json }
 import server/http { Response, SignedIn }
 import server/saved_state { Tx }
+import ./glossary { Ending }
 import ./paging { Paging }
 import ./proposal { NewProposal }
 import ./quotas { Quotas }
@@ -37,8 +38,7 @@ pub type RenderingCall =
   | show(Text)
   | approve(Text)
   | approve_each(rendering_routes.Selection)
-  | veto(Text, rendering_routes.Objection)
-  | reject(Text, rendering_routes.Objection)
+  | end(Text, Ending, rendering_routes.Grounds)  // a veto or a rejection
 
 pub type ChapterCall =
   | list_glossary(chapter_routes.InChapter, Paging)
@@ -77,8 +77,7 @@ fn RenderingCall.answer(self, edit state: State, asker: Asker) -> Response {
     :approve_each(chosen) =>
       ok(rendering_routes.answer_approve_each(edit state, tx, project, chosen))
     // allow(lost-edit): each run needs a Tx of its own, and neither is saved.
-    :veto(id, why) => rendering_routes.answer_veto(edit state, edit tx, project, id, why)
-    :reject(id, why) => rendering_routes.answer_reject(edit state, edit tx, project, id, why)
+    :end(id, how, why) => rendering_routes.answer_end(edit state, edit tx, project, id, how, why)
   }
 }
 

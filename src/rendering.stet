@@ -7,8 +7,8 @@ import ./words { Note }
 // Who did something, by name, and when.
 pub data Stamp is Json { by: Text, at: Moment }
 
-pub data Veto is Json { by: Text, at: Moment, reason: Note }
-pub data Rejection is Json { by: Text, at: Moment, reason: Note }
+// A veto or a rejection.
+pub data Objection is Json { by: Text, at: Moment, reason: Note }
 
 // Nothing here comes from its time as a draft, such as when it was begun or how often it changed.
 pub data Rendering {
@@ -16,8 +16,8 @@ pub data Rendering {
   search_text: Text,  // the proposal's, which is too slow to work out for every row in a search
   submitted: Stamp,
   approved: Stamp? = none,
-  vetoed: Veto? = none,
-  rejected: Rejection? = none,
+  vetoed: Objection? = none,
+  rejected: Objection? = none,
 }
 
 pub Rendering is store.Row {
@@ -41,7 +41,7 @@ data RenderingV1 {
   search_text: Text,
   submitted: Stamp,
   approved: Stamp? = none,
-  vetoed: Veto? = none,
+  vetoed: Objection? = none,
 }
 
 pub RenderingV1 is store.Row

@@ -53,20 +53,22 @@ test "a change that undoes a submission or a veto is refused" {
   expect broken_rule("translator", sample(), State { projects: sample_teams() })
     == "what was submitted is never reworded or lost"
 
-  vetoed = sample_after(it => _ = it.glossary.veto(member("author"), "1", "", epoch))
+  vetoed = sample_after(it => _ = it.glossary.end(member("author"), "1", :veto, "", epoch))
   expect broken_rule("author", sample(), vetoed) is none
   expect broken_rule("author", vetoed, sample()) is not none
 
-  reworded = sample_after(it => _ = it.glossary.veto(member("author"), "1", "On reflection", epoch))
+  reworded =
+    sample_after(it => _ = it.glossary.end(member("author"), "1", :veto, "On reflection", epoch))
   expect broken_rule("author", vetoed, reworded) == "a veto is final"
 }
 
 test "a change that undoes or rewords a rejection is refused" {
-  rejected = sample_after(it => _ = it.glossary.reject(member("editor"), "1", "", epoch))
+  rejected = sample_after(it => _ = it.glossary.end(member("editor"), "1", :rejection, "", epoch))
   expect broken_rule("editor", sample(), rejected) is none
   expect broken_rule("editor", rejected, sample()) is not none
 
-  reworded = sample_after(it => _ = it.glossary.reject(member("editor"), "1", "Typo", epoch))
+  reworded =
+    sample_after(it => _ = it.glossary.end(member("editor"), "1", :rejection, "Typo", epoch))
   expect broken_rule("editor", rejected, reworded) == "a rejection is final"
 }
 

@@ -33,13 +33,7 @@ pub fn Glossary.approve(edit self, member: Member, id: Str, now: Moment) -> Rend
 
 // The caller has found the row, and checked the role. Each refusal has a code.
 fn Glossary.approve_row(edit self, key: RowKey, take found: Rendering, stamp: Stamp) -> Rendering {
-  match found.status() {
-    :submitted => {}
-    :approved => fail error.conflict("It's already approved.", code: "already_approved")
-    :vetoed => fail error.conflict("The author has vetoed it.", code: "vetoed")
-    :rejected => fail error.conflict("An editor has rejected it.", code: "rejected")
-  }
-
+  if refusal_for(found.status(), :approved) is some(refusal) { fail refusal }
   if @rival_scope(key, found.proposal.scope) is some(rival) {
     fail error.conflict(
       "An approved rendering of this term covers chapters {rival.first} to {rival.last}, which is an overlapping scope of the same length.",
@@ -52,70 +46,69 @@ fn Glossary.approve_row(edit self, key: RowKey, take found: Rendering, stamp: St
   approved
 }
 
-pub fn Glossary.veto(edit self, member: Member, id: Str, reason: Note, now: Moment) -> Rendering {
-  // An author can veto anything that's submitted or approved.
-  claim every term: Text {
-    if (old self).rows.row((member.project_id, term, id)) is some(unwanted) {
-      succeeds == (member.role == :author and not unwanted.has_ended())
-    }
-  }
-
-  // Then that rendering is vetoed, with nothing else about it changed, and no other is touched.
-  claim every term: Text {
-    key = (member.project_id, term, id)
-    if succeeds and (old self).rows.row(key) is some(unwanted) {
-      result == Rendering { ..unwanted, vetoed: Veto { by: member.name, at: now, reason } }
-        and @rows.row(key) == result
-        and @rows.differs_only_at((old self).rows, key)
-    }
-  }
-
-  claim if succeeds { (old self).has(member.project_id, id) }
-  claim if fails { identical(self, old self) }
-
-  member.require_role(:author)
-  (key, found) = error.found(@find(member, id))
-  match found.status() {
-    :submitted | :approved => {}
-    :vetoed => fail error.conflict("It's already vetoed.", code: "vetoed")
-    :rejected => fail error.conflict("An editor has rejected it.", code: "rejected")
-  }
-
-  vetoed = Rendering { ..found, vetoed: Veto { by: member.name, at: now, reason } }
-  @rows.put(key, vetoed)
-  vetoed
+// The two ways to end a rendering, with who may and the status that it then has.
+pub table Ending | role: Role | status: Status {
+  veto           | :author    | :vetoed
+  rejection      | :editor    | :rejected
 }
 
-pub fn Glossary.reject(edit self, member: Member, id: Str, reason: Note, now: Moment) -> Rendering {
-  // An editor can reject anything that's submitted or approved.
+pub fn Glossary.end(
+  edit self,
+  member: Member,
+  id: Str,
+  ending: Ending,
+  reason: Note,
+  now: Moment,
+) -> Rendering {
+  // An author can veto, and an editor can reject, anything that's submitted or approved. This names
+  // the roles itself, so as not to share a mistake in the table.
   claim every term: Text {
     if (old self).rows.row((member.project_id, term, id)) is some(unwanted) {
-      succeeds == (member.role == :editor and not unwanted.has_ended())
+      match ending {
+        :veto => succeeds == (member.role == :author and not unwanted.has_ended())
+        :rejection => succeeds == (member.role == :editor and not unwanted.has_ended())
+      }
     }
   }
 
-  // Then that rendering is rejected, with nothing else about it changed, and no other is touched.
+  // Then that rendering is vetoed or rejected, with nothing else about it changed, and no other is
+  // touched.
   claim every term: Text {
     key = (member.project_id, term, id)
     if succeeds and (old self).rows.row(key) is some(unwanted) {
-      result == Rendering { ..unwanted, rejected: Rejection { by: member.name, at: now, reason } }
-        and @rows.row(key) == result
-        and @rows.differs_only_at((old self).rows, key)
+      made = Objection { by: member.name, at: now, reason }
+      wanted = match ending {
+        :veto => Rendering { ..unwanted, vetoed: made }
+        :rejection => Rendering { ..unwanted, rejected: made }
+      }
+
+      result == wanted and @rows.row(key) == result and @rows.differs_only_at((old self).rows, key)
     }
   }
 
   claim if succeeds { (old self).has(member.project_id, id) }
   claim if fails { identical(self, old self) }
 
-  member.require_role(:editor)
+  member.require_role(ending.role)
   (key, found) = error.found(@find(member, id))
-  match found.status() {
-    :submitted | :approved => {}
-    :vetoed => fail error.conflict("The author has vetoed it.", code: "vetoed")
-    :rejected => fail error.conflict("It's already rejected.", code: "rejected")
+  if refusal_for(found.status(), ending.status) is some(refusal) { fail refusal }
+
+  objection = Objection { by: member.name, at: now, reason }
+  ended = match ending {
+    :veto => Rendering { ..found, vetoed: objection }
+    :rejection => Rendering { ..found, rejected: objection }
   }
 
-  rejected = Rendering { ..found, rejected: Rejection { by: member.name, at: now, reason } }
-  @rows.put(key, rejected)
-  rejected
+  @rows.put(key, ended)
+  ended
+}
+
+// Why a rendering that has one status can't be given the one that's wanted.
+table refusal_for(status: Status, wanted: Status) -> error.Error? {
+  :approved               | :approved => error.conflict("It's already approved.", code: "already_approved")
+  :vetoed                 | :vetoed   => error.conflict("It's already vetoed.", code: "vetoed")
+  :vetoed                 | _         => error.conflict("The author has vetoed it.", code: "vetoed")
+  :rejected               | :rejected => error.conflict("It's already rejected.", code: "rejected")
+  :rejected               | _         => error.conflict("An editor has rejected it.", code: "rejected")
+  :submitted or :approved | _         => none
 }

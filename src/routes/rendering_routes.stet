@@ -4,9 +4,9 @@ import json { Json }
 import server/http { Request, Response, SignedIn }
 import server/saved_state { Tx }
 import server/verbs { Verbs }
-import ../glossary { Approvals, Filter, is_in_force, is_match, span }
+import ../glossary { Approvals, Ending, Filter, is_in_force, is_match, span }
 import ../paging { Paging }
-import ../rendering { Rejection, Rendering, Stamp, Status, Veto }
+import ../rendering { Objection, Rendering, Stamp, Status }
 import ../scope { Chapter, Scope }
 import ../state { State, database }
 import ../words { Note, Phrase, SearchText }
@@ -31,8 +31,8 @@ pub data RenderingReply {
   status: Status,
   submitted: Stamp,
   approved: Stamp?,
-  vetoed: Veto?,
-  rejected: Rejection?,
+  vetoed: Objection?,
+  rejected: Objection?,
 }
 
 pub RenderingReply is Json { writes_null = true }
@@ -256,41 +256,12 @@ pub fn answer_approve_each(
   state.glossary.approve_each(state.projects.writer(tx, project), chosen.ids, tx.now)
 }
 
-pub data Objection is Json { reason: Note = "" }
+pub data Grounds is Json { reason: Note = "" }
 
-fn veto(
-  caller: SignedIn<Text>,
-  request: Request,
-  project: Str,
-  id: Str,
-  why: Objection,
-) -> Response {
-  database.write(request, caller, (state, tx) => answer_veto(edit state, edit tx, project, id, why))
-}
-
-pub fn answer_veto(
-  edit state: State,
-  edit tx: Tx,
-  project: Str,
-  id: Str,
-  why: Objection,
-) -> Response {
-  claim every term: Text {
-    key = (project, term, id)
-    if (old state).glossary.row(key) is some(unwanted) {
-      is_allowed =
-        (old state).projects.role_of(project, tx.user_id) == :author and not unwanted.has_ended()
-      succeeds == is_allowed
-        and (if succeeds {
-          state.glossary.row(key)?.vetoed?.reason == why.reason
-            and state.glossary.differs_only_at((old state).glossary, key)
-        })
-    }
-  }
-
-  vetoed = state.glossary.veto(state.projects.writer(tx, project), id, why.reason, tx.now)
-  tx.allow_when_full()  // or anyone could hold off a veto by filling the server
-  http.json_of(200, rendering_reply(id, vetoed))
+fn veto(caller: SignedIn<Text>, request: Request, project: Str, id: Str, why: Grounds) -> Response {
+  database.write(request, caller, (state, tx) => {
+    answer_end(edit state, edit tx, project, id, :veto, why)
+  })
 }
 
 fn reject(
@@ -298,36 +269,44 @@ fn reject(
   request: Request,
   project: Str,
   id: Str,
-  why: Objection,
+  why: Grounds,
 ) -> Response {
-  database.write(
-    request,
-    caller,
-    (state, tx) => answer_reject(edit state, edit tx, project, id, why),
-  )
+  database.write(request, caller, (state, tx) => {
+    answer_end(edit state, edit tx, project, id, :rejection, why)
+  })
 }
 
-pub fn answer_reject(
+pub fn answer_end(
   edit state: State,
   edit tx: Tx,
   project: Str,
   id: Str,
-  why: Objection,
+  ending: Ending,
+  why: Grounds,
 ) -> Response {
+  spec role = (old state).projects.role_of(project, (old tx).user_id)
   claim every term: Text {
-    key = (project, term, id)
-    if (old state).glossary.row(key) is some(unwanted) {
-      is_allowed =
-        (old state).projects.role_of(project, tx.user_id) == :editor and not unwanted.has_ended()
-      succeeds == is_allowed
-        and (if succeeds {
-          state.glossary.row(key)?.rejected?.reason == why.reason
-            and state.glossary.differs_only_at((old state).glossary, key)
-        })
+    if (old state).glossary.row((project, term, id)) is some(unwanted) {
+      match ending {
+        :veto => succeeds == (role == :author and not unwanted.has_ended())
+        :rejection => succeeds == (role == :editor and not unwanted.has_ended())
+      }
     }
   }
 
-  rejected = state.glossary.reject(state.projects.writer(tx, project), id, why.reason, tx.now)
-  tx.allow_when_full()  // or anyone could hold off a rejection by filling the server
-  http.json_of(200, rendering_reply(id, rejected))
+  claim every term: Text {
+    key = (project, term, id)
+    if succeeds and (old state).glossary.row(key) is not none {
+      objection = match ending {
+        :veto => state.glossary.row(key)?.vetoed
+        :rejection => state.glossary.row(key)?.rejected
+      }
+
+      objection?.reason == why.reason and state.glossary.differs_only_at((old state).glossary, key)
+    }
+  }
+
+  ended = state.glossary.end(state.projects.writer(tx, project), id, ending, why.reason, tx.now)
+  tx.allow_when_full()  // or anyone could hold off a veto or a rejection by filling the server
+  http.json_of(200, rendering_reply(id, ended))
 }
