@@ -7,6 +7,7 @@ import os
 import subprocess
 import zipfile
 from pathlib import Path
+from urllib.parse import quote
 
 
 def call(token, path, body=None, status=200, method=None):
@@ -80,3 +81,22 @@ with serving("invisible_words"):
     assert invisible["text"] == "\u200b"
     call(ed, f"{book}/renderings/{invisible['id']}/reject", {})
     assert call(ed, warden)["text"] == "Hüter"
+
+# Each archive has a vetoed "Wärter", an approved "Hüter" and a submitted "WÄRTER", and the list of
+# them that's expected. The first two have soft hyphens, which the first release kept in its keys.
+# The second archive also has a rejection, from when that was a type of its own.
+for name in ["first_release", "before_objections"]:
+    with serving(name) as folder:
+        ed = log_in("ed")
+        book = "/projects/" + call(ed, "/projects")["projects"][0]["id"]
+        assert call(ed, f"{book}/renderings") == json.loads((folder / "renderings.json").read_text())
+
+        for q, total in [("warden", 3), ("wärter", 2), ("hüter", 1), ("warden\nhüter", 0), ("saga", 0)]:
+            assert call(ed, f"{book}/renderings?q={quote(q)}")["total"] == total, q
+
+        [finding] = call(ed, f"{book}/check", {"chapter": 3, "source": "Warden", "translation": "Hüter"})["terms"]
+        assert finding["verdict"] == "ok"
+
+        [again] = call(ed, f"{book}/renderings?status=submitted")["renderings"]
+        skipped = call(ed, f"{book}/approve", {"ids": [again["id"]]})["skipped"]
+        assert skipped == [{"id": again["id"], "error": "vetoed_before"}]
