@@ -59,14 +59,14 @@ pub fn findings(
   var terms = glossary.terms_in(member, chapter, [:submitted, :approved, :vetoed])
   in_source = phrases.count_in(source, terms)
   terms.retain(term => in_source.count(term) > 0)
-  texts = terms.flat_map(term => glossary.map_term(member, term, (_, it) => it.text_key()))
+  texts = terms.flat_map(term => glossary.map_term(member, term, (_, it) => it.keys.text_key()))
   in_translation = phrases.count_in(translation, texts)
 
   // A text that's right for any of these terms isn't held against another.
   var strays = copy in_translation
   for term in terms {
     if glossary.look_up_key(member, term, chapter) is some((_, rendering)) {
-      strays.forget(rendering.text_key())
+      strays.forget(rendering.keys.text_key())
     }
   }
 
@@ -89,11 +89,11 @@ fn finding(
 
   applying = glossary.look_up_key(member, term_key, chapter)
   applies = applying.map(((id, rendering)) => {
-    Usage.new(id, rendering, counts.in_translation.count(rendering.text_key()))
+    Usage.new(id, rendering, counts.in_translation.count(rendering.keys.text_key()))
   })
 
   usages = glossary.map_term(member, term_key, (id, rendering) => {
-    count = counts.strays.count(rendering.text_key())
+    count = counts.strays.count(rendering.keys.text_key())
     if count > 0 { some(Usage.new(id, rendering, count)) } else { none }
   })
 

@@ -6,6 +6,7 @@ import ./paging { Paging }
 import ./projects { Member, Projects }
 import ./proposal { NewProposal, Proposal }
 import ./quotas { Quotas }
+import ./word_keys
 import ./words
 
 // A project, a translator and an id.
@@ -70,7 +71,7 @@ fn listed(shelf: (Text, Text), wanted: Str, key: DraftKey, draft: Proposal) -> (
 
   // A proof isn't told that a page keeps to an index's range, so that's checked here.
   if (key.0, key.1) != shelf { panic("a walk gives only the rows in its range") }
-  if draft.search_text().contains(wanted) { (key.2, draft) } else { none }
+  if word_keys.of(draft).contain(wanted) { (key.2, draft) } else { none }
 }
 
 inline fn Drafts.walk(self, shelf: (Text, Text)) -> Walk {

@@ -13,6 +13,7 @@ import ./proposal { Proposal }
 import ./quotas { Quotas }
 import ./rendering { Objection, Rendering, Stamp, Status }
 import ./scope { Scope, ties_begin_in_nearby_blocks }
+import ./word_keys { WordKeys }
 import ./words { Note, Phrase }
 
 // A project, the key of a term, and an id. So each term's renderings are next to each other.

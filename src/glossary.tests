@@ -59,9 +59,10 @@ test "the rules refuse a rendering that's filed under another term, or searched 
   misfiled = ("book", each("mist", "Warden", ""), "new")
   expect not is_allowed("translator", glossary => glossary.rows.insert(misfiled, row))
 
-  mislabeled = Rendering { ..row, search_text: "mist\nnebel" }
+  keys = word_keys.of(Proposal { ..row.proposal, term: "mist", text: "Nebel" })
+  mislabeled = Rendering { ..row, keys }
   expect not is_allowed("translator", glossary => glossary.rows.insert(key_of("new"), mislabeled))
-  expect not may_edit(each("translator", "outsider"), "submitted", it => { it.search_text = "" })
+  expect not may_edit(each("translator", "outsider"), "submitted", it => { it.keys = "" })
 }
 
 test "the rules let only an editor approve, once, and never into a tie" {
@@ -73,7 +74,7 @@ test "the rules let only an editor approve, once, and never into a tie" {
 
   ready_approved = Rendering {
     proposal: warden(0, 0),
-    search_text: warden(0, 0).search_text(),
+    keys: word_keys.of(warden(0, 0)),
     submitted: stamp,
     approved: stamp,
   }

@@ -33,6 +33,3 @@ pub fn NewProposal.to_stored(self) -> Proposal {
   NewProposal { term, text, scope, note, revises } = self
   Proposal { term, text, scope, note, revises }
 }
-
-// What a search looks through. No key has a line break, so a match is within one of the two.
-pub fn Proposal.search_text(self) -> Text { "{words.key(@term)}\n{words.key(@text)}" }

@@ -2,6 +2,7 @@
 import json { Json }
 import server/store
 import ./proposal { Proposal }
+import ./word_keys { WordKeys }
 import ./words { Note }
 
 // Who did something, by name, and when.
@@ -13,7 +14,7 @@ pub data Objection is Json { by: Text, at: Moment, reason: Note }
 // Nothing here comes from its time as a draft, such as when it was begun or how often it changed.
 pub data Rendering {
   proposal: Proposal,
-  search_text: Text,  // the proposal's, which is too slow to work out for every row in a search
+  keys: WordKeys,  // the proposal's, which are too slow to work out for every row in a search
   submitted: Stamp,
   approved: Stamp? = none,
   vetoed: Objection? = none,
@@ -22,12 +23,13 @@ pub data Rendering {
 
 pub Rendering is store.Row {
   version = 2
+  keys as "search_text"
 
   fn upgrade(take old: RenderingV1) -> Rendering {
     _ = old.search_text  // It's worked out again.
     Rendering {
       proposal: old.proposal,
-      search_text: old.proposal.search_text(),
+      keys: word_keys.of(old.proposal),
       submitted: old.submitted,
       approved: old.approved,
       vetoed: old.vetoed,
@@ -45,11 +47,6 @@ data RenderingV1 {
 }
 
 pub RenderingV1 is store.Row
-
-// The `words.key` of its text.
-pub fn Rendering.text_key(self) -> Text {
-  @search_text.cut('\n').1 else panic("a search text has two lines")
-}
 
 pub type Status = submitted | approved | vetoed | rejected
 

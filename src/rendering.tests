@@ -13,6 +13,6 @@ test "an older row keeps its words and its history, and is searched without mark
     vetoed,
   }
 
-  expect Rendering.upgrade(saved)
-    == Rendering { proposal, search_text: "warden\nwächter", submitted, approved, vetoed }
+  keys = WordKeys("warden\nwächter")
+  expect Rendering.upgrade(saved) == Rendering { proposal, keys, submitted, approved, vetoed }
 }

@@ -132,11 +132,11 @@ fn Glossary.repeated_vetoes_of(self, member: Member, term_key: Str, ids: [Text])
   })
 }
 
-// Of one term's renderings, those with the same search text have the same text.
-data Wording { search_text: Text, scope: Scope }
+// What a veto was of: a term and its text, in some chapters.
+data Wording { keys: WordKeys, scope: Scope }
 
 fn Wording.is_repeated_by(self, rendering: Rendering) -> Bool {
-  @scope.overlaps(rendering.proposal.scope) and @search_text == rendering.search_text
+  @scope.overlaps(rendering.proposal.scope) and @keys == rendering.keys
 }
 
 fn Glossary.vetoed_wordings(self, member: Member, term_key: Str) -> List<Wording> {
@@ -163,7 +163,7 @@ fn Glossary.vetoed_wordings(self, member: Member, term_key: Str) -> List<Wording
 
     it = row.value()
     if it.status() == :vetoed {
-      wording = Wording { search_text: it.search_text, scope: it.proposal.scope }
+      wording = Wording { keys: it.keys, scope: it.proposal.scope }
       prove @vetoed_wording_at((member.project_id, term_key, row.key().2)) == wording
       vetoed.push(wording)
     }
@@ -173,8 +173,8 @@ fn Glossary.vetoed_wordings(self, member: Member, term_key: Str) -> List<Wording
 }
 
 spec fn Glossary.vetoed_wording_at(self, key: RowKey) -> Wording? {
-  Rendering { proposal, search_text, vetoed, .. } = try @rows.row(key)
-  if vetoed is none { none } else { Wording { search_text, scope: proposal.scope } }
+  Rendering { proposal, keys, vetoed, .. } = try @rows.row(key)
+  if vetoed is none { none } else { Wording { keys, scope: proposal.scope } }
 }
 
 // Whether a rendering is submitted, and a vetoed one of its term has its text and one of its
@@ -186,7 +186,7 @@ pub spec fn Glossary.repeats_a_veto(self, project_id: Str, id: Str) -> Bool {
 spec fn Glossary.is_repeat_at(self, key: RowKey) -> Bool {
   @rows.row(key) is some(it) and it.status() == :submitted and any other_id: Text {
     @vetoed_wording_at((key.0, key.1, other_id)) is some(vetoed)
-      and vetoed.search_text == it.search_text
+      and vetoed.keys == it.keys
       and max(vetoed.scope.first, it.proposal.scope.first)
         <= min(vetoed.scope.last, it.proposal.scope.last)
   }
@@ -206,8 +206,8 @@ pub spec fn Glossary.would_undo_veto(self, key: RowKey, other: RowKey, chapter: 
 
 // The prover can't tell that a key fits in memory, but each was worked out when its row was saved.
 spec fn has_same_words(one: Proposal, other: Proposal) -> Bool {
-  one.search_text() returns _
-    and other.search_text() returns _
+  word_keys.of(one) returns _
+    and word_keys.of(other) returns _
     and words.key(one.term) == words.key(other.term)
     and words.key(one.text) == words.key(other.text)
 }

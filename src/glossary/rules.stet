@@ -1,22 +1,22 @@
 // The rules on every change, which `State.rules` runs.
 part of glossary
 
-// Lookups and ties go by a row's key, and searches by its search text, so both have to come from
+// Lookups and ties go by a row's key, and searches by its `keys`, so both have to come from
 // the rendering's own words. This too is proved of a new glossary, and of every change.
 pub spec fn Glossary.is_well_filed(self) -> Bool {
   every key: RowKey {
     if @rows.row(key) is some(rendering) {
       (if words.key(rendering.proposal.term) returns term_key { key.1 == term_key })
-        and (if rendering.proposal.search_text() returns text { rendering.search_text == text })
+        and (if word_keys.of(rendering.proposal) returns keys { rendering.keys == keys })
     }
   }
 }
 
 pub fn Glossary.nothing_was_misfiled(self, before: Glossary) -> Bool {
   @rows.all_changes(before.rows, ((_, term_key, _), was, now) => {
-    Rendering { proposal, search_text, .. } = now else return true
-    if was?.proposal == proposal and was?.search_text == search_text { return true }
-    term_key == words.key(proposal.term) and search_text == proposal.search_text()
+    Rendering { proposal, keys, .. } = now else return true
+    if was?.proposal == proposal and was?.keys == keys { return true }
+    term_key == words.key(proposal.term) and keys == word_keys.of(proposal)
   })
 }
 

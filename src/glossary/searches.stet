@@ -5,7 +5,7 @@ part of glossary
 pub data Filter { term: Phrase?, status: Status?, wanted: Text }
 
 fn Filter.admits(self, rendering: Rendering) -> Bool {
-  (@status is none or @status == rendering.status()) and rendering.search_text.contains(@wanted)
+  (@status is none or @status == rendering.status()) and rendering.keys.contain(@wanted)
 }
 
 // One page of the matches, in the order of their terms.
@@ -54,7 +54,7 @@ pub spec fn is_match(project_id: Str, filter: Filter, key: RowKey, rendering: Re
   key.0 == project_id
     and (if filter.term is some(term) { key.1 == words.key(term) })
     and (if filter.status is some(status) { rendering.status() == status })
-    and rendering.search_text.contains(filter.wanted)
+    and Str(rendering.keys).contains(filter.wanted)
 }
 
 pub spec fn Glossary.matches_of(

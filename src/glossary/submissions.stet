@@ -37,8 +37,8 @@ pub fn Glossary.submit(
     fail error.conflict("This term has too many renderings.", code: "too_many_of_term")
   }
 
-  search_text = proposal.search_text()
-  rendering = Rendering { proposal, search_text, submitted: Stamp { by: member.name, at: now } }
+  keys = word_keys.of(proposal)
+  rendering = Rendering { proposal, keys, submitted: Stamp { by: member.name, at: now } }
   @rows.insert(key, rendering)
   rendering
 }
