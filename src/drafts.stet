@@ -88,29 +88,41 @@ pub fn a_walk_has_just_own_drafts(drafts: Drafts, shelf: (Text, Text)) -> ProofO
   proof_only(every key in keys { (key.0, key.1) == shelf })
 }
 
-pub fn Drafts.add(edit self, member: Member, id: Str, draft: NewProposal, quotas: Quotas) {
+// Returns the draft as it was stored.
+pub fn Drafts.add(
+  edit self,
+  member: Member,
+  id: Str,
+  draft: NewProposal,
+  quotas: Quotas,
+) -> Proposal {
   // Only the member's own drafts on this project count against them.
   spec own_count = (old self).count_of(member.project_id, member.user_id)
   claim succeeds == (member.role == :translator and own_count < quotas.drafts)
   claim if succeeds {
-    @is_after_setting(old self, own_key(member, id), draft.to_stored())
+    result == draft.to_stored() and @is_after_setting(old self, own_key(member, id), result)
   }
 
   if @rows.count_under(shelf_of(member)) >= quotas.drafts {
     fail error.conflict("You have too many drafts on this project.", code: "too_many_drafts")
   }
 
-  @rows.insert(key_of(member, id), draft.to_stored())
+  stored = draft.to_stored()
+  @rows.insert(key_of(member, id), stored)
+  stored
 }
 
-pub fn Drafts.replace(edit self, member: Member, id: Str, draft: NewProposal) {
+// Returns the draft as it was stored.
+pub fn Drafts.replace(edit self, member: Member, id: Str, draft: NewProposal) -> Proposal {
   claim succeeds == (old self).has_own(member, id)
   claim if succeeds {
-    @is_after_setting(old self, own_key(member, id), draft.to_stored())
+    result == draft.to_stored() and @is_after_setting(old self, own_key(member, id), result)
   }
 
   _ = @get(member, id)
-  @rows.put(key_of(member, id), draft.to_stored())
+  stored = draft.to_stored()
+  @rows.put(key_of(member, id), stored)
+  stored
 }
 
 // Returns the draft that was removed.

@@ -12,11 +12,14 @@ test "the rule refuses a change to a draft by anyone but its translator" {
 test "a translator has at most 10,000 drafts, and nobody else's count" {
   var drafts = Drafts.new()
   translator = member("translator")
-  for i in 0..10_000 { drafts.add(translator, "{i}", new_warden(1, 1), Quotas {}) }
+  for i in 0..10_000 {
+    _ = drafts.add(translator, "{i}", new_warden(1, 1), Quotas {})
+  }
+
   expect drafts.add(translator, "more", new_warden(1, 1), Quotas {}) fails error.Error {
     status: 409,
     ..,
   }
 
-  drafts.add(member("colleague"), "more", new_warden(1, 1), Quotas {})
+  _ = drafts.add(member("colleague"), "more", new_warden(1, 1), Quotas {})
 }

@@ -14,7 +14,9 @@ pub data Proposal {
 
 pub Proposal is Json
 
-// One that's being written now.
+// One that's being written now, as a request has it. Its words have to pass a rule that some stored
+// ones wouldn't, so Proposal can't have that rule. The fields are repeated because a `where` on a
+// whole Proposal can't tell the sender which field is wrong.
 pub data NewProposal {
   term: NewPhrase,
   text: NewPhrase,

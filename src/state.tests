@@ -26,7 +26,7 @@ fn broken_rule(user_id: Str, before: State, after: State) -> Text? {
 
 test "a change that's made as someone else is refused" {
   drafted =
-    sample_after(it => it.drafts.add(member("translator"), "2", new_warden(1, 9), Quotas {}))
+    sample_after(it => _ = it.drafts.add(member("translator"), "2", new_warden(1, 9), Quotas {}))
   expect broken_rule("translator", sample(), drafted) is none
   expect broken_rule("colleague", sample(), drafted) == "only its translator changes a draft"
 

@@ -60,8 +60,7 @@ pub fn answer_create(
   }
 
   member = state.projects.writer(tx, project)
-  state.drafts.add(member, id, draft, quotas)
-  saved = draft.to_stored()
+  saved = state.drafts.add(member, id, draft, quotas)
   state.glossary.check_revision(member, saved)
   Created(draft_reply(id, saved)).respond()
 }
@@ -133,8 +132,7 @@ pub fn answer_rewrite(
   }
 
   member = state.projects.writer(tx, project)
-  state.drafts.replace(member, id, draft)
-  saved = draft.to_stored()
+  saved = state.drafts.replace(member, id, draft)
   state.glossary.check_revision(member, saved)
   http.json_of(200, draft_reply(id, saved))
 }
