@@ -6,10 +6,8 @@ import cores
 import error
 import settings
 import system
-import server/auth
 import server/config
 import server/http
-import server/members
 import server/saved_state
 import ./agreement
 import ./joining { JoinPolicy }
@@ -20,6 +18,7 @@ import ./routes/chapter_routes
 import ./routes/draft_routes
 import ./routes/project_routes
 import ./routes/rendering_routes
+import ./routes/requests
 import ./state { database }
 
 fn add_routes(edit router: http.Router<Text>) {
@@ -31,26 +30,13 @@ fn add_routes(edit router: http.Router<Text>) {
   router.health("/healthz", () => true)
 }
 
-fn sign_in(request: http.SignInRequest) -> auth.SignIn<Text> {
-  signed_in = members.identify_caller(request, database.members())
-
-  // A thief can hold all of an account's `calls_per_tenant` open, which mustn't keep their token
-  // alive. So this route gets the greatest multiple of that limit.
-  is_ending_tokens = request.without_body().path == "/logout-all"
-  if is_ending_tokens { signed_in.with_tenant_size(_ => 1_000_000) } else { signed_in }
-}
-
-// A text or a list that's too long gets 400, even if it's so long that the body isn't read.
+// Some routes have their own refusal for a body that's too large. The library sends that failure
+// only here, and not to a group's `with_errors`.
 fn error_reply(request: http.Request, failure: error.Error) -> http.Response {
   if http.refusal_of(failure) is not some(:too_large) { return http.coded_errors(request, failure) }
 
-  refusal = match request.route() {
-    "/projects/:project/check" => error.bad_request("Each text can have up to 100,000 characters.")
-    "/projects/:project/approve" => error.bad_request("The list can have up to 200 ids, in 64 KiB.")
-    else => failure
-  }
-
-  http.coded_errors(request, refusal)
+  own = rendering_routes.too_large_refusal(request) else chapter_routes.too_large_refusal(request)
+  http.coded_errors(request, own else failure)
 }
 
 pub fn main() { serve(Quotas {}) }
@@ -61,7 +47,7 @@ pub fn serve(quotas: Quotas) {
   host = settings.host("HOST") else "127.0.0.1"
   port = settings.port("PORT") else 8080
 
-  http_config = http.Config { max_body: 65_536, calls_per_tenant: 64 }
+  http_config = http.Config { max_body: requests.max_body_bytes, calls_per_tenant: 64 }
 
   // Check the settings first, since opening the data may upgrade it, and that can't be undone.
   http_config.validate(host)
@@ -76,7 +62,7 @@ pub fn serve(quotas: Quotas) {
         host,
         port,
         http_config,
-        sign_in,
+        account_routes.sign_in,
         error_reply,
         add_routes,
         store: database.upkeep(),

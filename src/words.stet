@@ -15,6 +15,10 @@ pub type SearchText = Text where it.char_count() <= 200, "can have up to 200 cha
 
 pub const max_chapter_chars = 100_000
 
+// The same number for an error's message, which has no way to put commas in one.
+pub const max_chapter_chars_text: Literal = "100,000"
+expect max_chapter_chars_text == max_chapter_chars.with_commas()
+
 // A chapter's source, or its translation.
 pub type ChapterText = Text
   where it.char_count() <= max_chapter_chars, "can have up to 100,000 characters"

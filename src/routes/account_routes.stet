@@ -1,18 +1,22 @@
-// Signing up, logging in and out, and changing a password.
+// Signing up, logging in and out, changing a password, and telling who sent a request.
 import error
 import json { Json }
 import settings { Given }
 import unicode
 import server/account { Password }
+import server/auth
 import server/http { Anyone, Later, NoLimit, Request, Response, SignedIn }
 import server/members
 import server/verbs { Verbs }
 import ../joining { JoinPolicy }
 import ../state { database }
+import ./requests
+
+const log_out_all_route = "POST /logout-all"
 
 pub fn add_routes(edit router: http.Router<Text>) {
   router.write("POST /logout", log_out)
-  router.write("POST /logout-all", log_out_everywhere)
+  router.write(log_out_all_route, log_out_everywhere)
 
   // These hash a password, so they get a longer time limit.
   router.with(members.slow, group => {
@@ -20,6 +24,18 @@ pub fn add_routes(edit router: http.Router<Text>) {
     group.write("POST /login", log_in)
     group.write("POST /password", change_password)
   })
+}
+
+// The greatest multiple of `calls_per_tenant` that the library lets a caller have.
+const max_tenant_size = 1_000_000
+
+pub fn sign_in(request: http.SignInRequest) -> auth.SignIn<Text> {
+  signed_in = members.identify_caller(request, database.members())
+
+  // A thief can hold all of an account's `calls_per_tenant` open, which mustn't keep their token
+  // alive.
+  is_ending_tokens = request.without_body().path == requests.path_of(log_out_all_route)
+  if is_ending_tokens { signed_in.with_tenant_size(_ => max_tenant_size) } else { signed_in }
 }
 
 // server/members limits the rate of these two itself.

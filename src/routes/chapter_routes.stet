@@ -1,4 +1,5 @@
 // What everyone on a project can ask about a whole chapter.
+import error
 import json { Json }
 import server/http { Request, Response, SignedIn }
 import server/verbs { Verbs }
@@ -7,11 +8,14 @@ import ../paging { Paging }
 import ../scope { Chapter }
 import ../state { State, database }
 import ../words { ChapterText }
+import ./requests
 import ./rendering_routes { RenderingPage, rendering_reply }
 
 // JSON can spell a character in 12 bytes, as a pair of escapes. The rest of a check's body gets as
 // much room as any other route's has.
-const max_check_bytes = 2 * words.max_chapter_chars * 12 + 65_536
+const max_check_bytes = 2 * words.max_chapter_chars * 12 + requests.max_body_bytes
+
+const check_route = "POST /projects/:project/check"
 
 pub fn add_routes(edit router: http.Router<Text>) {
   router.read("GET /projects/:project/glossary", list_glossary)
@@ -19,7 +23,7 @@ pub fn add_routes(edit router: http.Router<Text>) {
   // On a large glossary, a check outlasts the usual CPU limit, and a busy server would stop it.
   router.with(http.Options { max_body: max_check_bytes, sensitive: true, slow: :finish }, group => {
     // This is a POST only for its body. As a `read`, it can't save anything, even its reply.
-    group.read("POST /projects/:project/check", check_translation)
+    group.read(check_route, check_translation)
   })
 }
 
@@ -53,6 +57,12 @@ pub fn answer_glossary(
 // The texts are unpublished, so they mustn't be saved or logged.
 pub type Manuscript { pub chapter: Chapter, source: ChapterText, translation: ChapterText = "" }
 pub Manuscript is Json
+
+// A text that's too long gets 400, even if it's so long that the body isn't read.
+pub fn too_large_refusal(request: Request) -> error.Error? {
+  if request.route() != requests.path_of(check_route) { return none }
+  error.bad_request("Each text can have up to {words.max_chapter_chars_text} characters.")
+}
 
 pub data Report is Json { terms: List<Finding> }
 

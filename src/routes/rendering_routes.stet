@@ -10,13 +10,16 @@ import ../rendering { Objection, Rendering, Stamp, Status }
 import ../scope { Chapter, Scope }
 import ../state { State, database }
 import ../words { Note, Phrase, SearchText }
+import ./requests
+
+const approve_each_route = "POST /projects/:project/approve"
 
 pub fn add_routes(edit router: http.Router<Text>) {
   router.read("GET /projects/:project/lookup", look_up)
   router.read("GET /projects/:project/renderings", search)
   router.read("GET /projects/:project/renderings/:id", show)
   router.write("POST /projects/:project/renderings/:id/approve", approve)
-  router.write("POST /projects/:project/approve", approve_each)
+  router.write(approve_each_route, approve_each)
   router.write("POST /projects/:project/renderings/:id/veto", veto)
   router.write("POST /projects/:project/renderings/:id/reject", reject)
 }
@@ -190,10 +193,19 @@ pub fn answer_approve(edit state: State, tx: Tx, project: Str, id: Str) -> Respo
   http.json_of(200, rendering_reply(id, approved))
 }
 
+const max_ids = 200
+
 type Ids = List<Text>
-  where 1 <= it.size <= 200 and Set.of(it).size == it.size, "must have 1 to 200 ids, and none twice"
+  where 1 <= it.size <= max_ids and Set.of(it).size == it.size,
+    "must have 1 to 200 ids, and none twice"
 
 pub data Selection is Json { ids: Ids }
+
+// A list that's too long gets 400, even if it's so long that the body isn't read.
+pub fn too_large_refusal(request: Request) -> error.Error? {
+  if request.route() != requests.path_of(approve_each_route) { return none }
+  error.bad_request("The list can have up to {max_ids} ids, in {requests.max_body_kib} KiB.")
+}
 
 fn approve_each(
   caller: SignedIn<Text>,
