@@ -4,7 +4,7 @@ import tasks
 import server/access_test { Customer }
 import server/request_search
 import server/scenarios { as_user }
-import ./scenes { proposal, Team, sign_up, with_server }
+import ./scenes { Team, as_rendering, proposal, sign_up, with_server }
 
 with scenarios
 
@@ -78,7 +78,7 @@ test "whatever fails, a draft is submitted once and an acknowledged veto holds" 
     if vetoed.end is :status(200) { expect team.applies("Warden", 5) is none }
 
     // The translator's words are in exactly one place.
-    is_shared = team.translator.get(draft.replace("/drafts/", "/renderings/")).status() == 200
+    is_shared = team.translator.get(as_rendering(draft)).status() == 200
     expect team.translator.get(draft).status() == if is_shared { 404 } else { 200 }
     if submitted.end is :status(201) { expect is_shared }
 

@@ -3,6 +3,7 @@
 import json { Json }
 import random
 import server/scenarios { TestClient, kill, power_loss, start }
+import ./picks { one_of }
 import ./scenes { Team, is_refusal, manuscript, proposal, selection, sign_up, with_server }
 
 with scenarios
@@ -66,8 +67,6 @@ type Pick = Int where 0 <= it <= 59
 // entry that's ready for it, if there are any. Otherwise it's taken by `person`, on any entry.
 data Step { kind: Kind, is_sensible: Bool, person: Person, pick: Pick, wording: Wording }
 type Steps = List<Step> where it.size <= 14
-
-fn one_of<T: Copy>(edit rng: random.Rng, choices: [T]) -> T { choices[rng.below(choices.size)] }
 
 fn random_step(edit rng: random.Rng, kind: Kind) -> Step {
   Step {

@@ -1,4 +1,5 @@
 import random
+import ./picks { one_of }
 
 // What's found, as in "keep 1, warden 2".
 fn finds(text: Str, phrases: [Str]) -> Text {
@@ -71,15 +72,13 @@ const alone_pieces: [Str] = [
 const other_pieces: [Str] = ["'", "'", "a", "a", "B", "1", " ", "・", "\u{ad}", "\u{3099}"]
 const spacings: [Str] = ["", "", "\n", "\r\n", " ", "\u{3000}", "\u{2028}", "\n\u{200b}\t"]
 
-fn one_of(edit rng: random.Rng, choices: [Str]) -> Text { choices[rng.below(choices.size)] }
-
 // Curls some apostrophes, and adds some spacing beside the characters that are words by themselves.
 fn retyped(edit rng: random.Rng, pieces: [Text]) -> Text {
   var text = ""
   for piece in pieces {
     is_alone = alone_pieces.has(piece)
     if is_alone { text.add(one_of(edit rng, spacings)) }
-    text.add(if piece == "'" { one_of(edit rng, ["'", "’"]) } else { piece })
+    text.add(if piece == "'" { one_of<Str>(edit rng, ["'", "’"]) } else { piece })
     if is_alone { text.add(one_of(edit rng, spacings)) }
   }
 
@@ -170,7 +169,7 @@ fn plain_counts_of(prose: Str, phrases: [Text]) -> List<Int> {
 
 fn random_text(edit rng: random.Rng, alphabet: [Char], longest: Int) -> Text {
   var text = ""
-  for _ in 0..=rng.below(longest) { text.push_char(alphabet[rng.below(alphabet.size)]) }
+  for _ in 0..=rng.below(longest) { text.push_char(one_of(edit rng, alphabet)) }
   text.words().list().join(" ")
 }
 

@@ -72,6 +72,9 @@ pub fn Team.draft(self, term: Str, text: Str, first: Int, last: Int) -> Text {
   "{@path}/drafts/{saved.text_at("id")}"
 }
 
+// The address that a draft will have if it's submitted.
+pub fn as_rendering(draft: Str) -> Text { draft.replace("/drafts/", "/renderings/") }
+
 // Has the translator draft and submit a rendering, and returns its address.
 pub fn Team.submit(self, term: Str, text: Str, first: Int, last: Int) -> Text {
   submitted = @translator.post("{@draft(term, text, first, last)}/submit", "")
@@ -107,6 +110,13 @@ pub fn Team.applies(self, term: Str, chapter: Int) -> Text? {
 pub fn Team.veto(self, rendering: Str) -> Reply { @author.post("{rendering}/veto", `{}`) }
 pub fn Team.reject(self, rendering: Str) -> Reply { @editor.post("{rendering}/reject", `{}`) }
 
+pub fn Team.glossary(self, query: Str) -> Reply { @translator.get("{@path}/glossary?{query}") }
+
+// The texts on a page of renderings.
+pub fn texts_in(page: Reply) -> List<Text> {
+  List.filled_by(page.int_at("renderings.size"), i => page.text_at("renderings.{i}.text"))
+}
+
 pub fn manuscript(chapter: Int, source: Str, translation: Str? = none) -> Text {
   body = json.object().put("chapter", chapter).put("source", source)
   if translation is some(text) { body.put("translation", text).finish() } else { body.finish() }
@@ -114,4 +124,32 @@ pub fn manuscript(chapter: Int, source: Str, translation: Str? = none) -> Text {
 
 pub fn Team.check(self, chapter: Int, source: Str, translation: Str? = none) -> Reply {
   @translator.post("{@path}/check", manuscript(chapter, source, translation))
+}
+
+// A glossary with renderings of every status. Each text is a rendering's address, and `feminine`,
+// `keep` and `road` are submitted.
+pub data Book {
+  team: Team,
+  approved: Text,
+  feminine: Text,
+  keep: Text,
+  road: Text,
+  vetoed: Text,
+  rejected: Text,
+}
+
+pub fn Book.new() -> Book {
+  team = Team.new()
+  book = Book {
+    team,
+    approved: team.approved("Warden", "Hüter", 1, 40),
+    feminine: team.submit("Warden", "Hüterin", 13, 20),
+    keep: team.submit("Keep", "Burg", 1, 40),
+    road: team.submit("Salt Road", "Salzstraße", 1, 40),
+    vetoed: team.submit("Warden", "Wärter", 1, 12),
+    rejected: team.submit("Keep", "Feste", 1, 10),
+  }
+
+  expect team.veto(book.vetoed).status() == 200 and team.reject(book.rejected).status() == 200
+  book
 }

@@ -6,15 +6,28 @@ import ../scenes { Team, is_refusal, sign_up, with_server }
 
 with scenarios
 
-fn send_name(path: Str, name: Str) -> Reply {
-  anonymous()
-    .post(path, json.object().put("name", name).put("password", "a long password").finish())
+const usual_password = "a long password"
+
+// The body of a request to join or to log in.
+fn credentials(name: Str, password: Str, code: Str? = none) -> Text {
+  body = json.object().put("name", name).put("password", password)
+  if code is some(text) { body.put("code", text).finish() } else { body.finish() }
 }
+
+fn send_join(name: Str, code: Str? = none) -> Reply {
+  anonymous().post("/join", credentials(name, usual_password, code))
+}
+
+fn send_login(name: Str, password: Str = usual_password) -> Reply {
+  anonymous().post("/login", credentials(name, password))
+}
+
+fn status_for(client: TestClient) -> Int { client.get("/projects").status() }
 
 test "an email address can't be a name, and leaves no account behind" {
   with_server(() => {
-    expect is_refusal(send_name("/join", "mia@example.com"), 400, "bad_name")
-    expect send_name("/login", "mia@example.com").status() == 401
+    expect is_refusal(send_join("mia@example.com"), 400, "bad_name")
+    expect send_login("mia@example.com").status() == 401
   })
 }
 
@@ -38,7 +51,7 @@ test "whoever is let in can be put on a team, by the name that they gave" {
     for second in Piece.all {
       for ending in ["", "example.com"] {
         name = "{first.text}{second.text}{ending}"
-        joined = send_name("/join", name)
+        joined = send_join(name)
         added = team.set_role(name, "translator")
         if is_refusal(joined, 400, "bad_name") {
           expect [first, second].any(it => it is :at_sign | :space | :slash | :invisible)
@@ -53,20 +66,23 @@ test "whoever is let in can be put on a team, by the name that they gave" {
 // What README.md says to set behind a proxy.
 const proxy_settings = ["HOSTS=127.0.0.1", "STET_BEHIND_PROXY=https"]
 
-// The status of a login as ada, when a proxy says that it came from `address`.
+// The same client, when a proxy says that it's at `address`.
+fn at_address(client: TestClient, address: Str) -> TestClient {
+  client.with_header("x-forwarded-for", address)
+}
+
 fn log_in_from(address: Str, password: Str) -> Int {
-  body = json.object().put("name", "ada").put("password", password).finish()
-  anonymous().with_header("x-forwarded-for", address).post("/login", body).status()
+  at_address(anonymous(), address).post("/login", credentials("ada", password)).status()
 }
 
 test "behind a proxy, someone who guesses at a password doesn't lock its owner out" {
   scenarios.run(main.main, settings: proxy_settings, () => {
-    _ = send_name("/join", "ada")
+    _ = send_join("ada")
     (guesses, own) = tasks.all(
       () => tasks.map_index(40, _ => log_in_from("203.0.113.9", "a wrong guess")),
       () => {
         scenarios.wait(1s)
-        log_in_from("198.51.100.7", "a long password")
+        log_in_from("198.51.100.7", usual_password)
       },
     )
 
@@ -79,33 +95,28 @@ test "behind a proxy, someone who guesses at a password doesn't lock its owner o
 
 const join_code = "salt-road-2027"
 
-fn join_with(name: Str, code: Str) -> Reply {
-  body = json.object().put("name", name).put("password", "a long password").put("code", code)
-  anonymous().post("/join", body.finish())
-}
-
 test "a join code keeps out those who lack it, and leaves accounts as they were" {
   with_server(() => {
     ed = sign_up("ed")
     start(["JOIN_CODE={join_code}"])
     for client in [ed, scenes.log_in("ed")] { expect client.get("/projects").status() == 200 }
 
-    refusal = send_name("/join", "mia")
+    refusal = send_join("mia")
     expect is_refusal(refusal, 403, "bad_code")
     for code in ["SALT-ROAD-2027", "", "salt-road-202", "{join_code} ", "{join_code}\u{0}"] {
       for name in ["mia", "ed", "mia@example.com"] {
-        reply = join_with(name, code)
+        reply = send_join(name, code)
         expect reply.status() == 403 and reply.body == refusal.body
       }
     }
 
-    expect send_name("/login", "mia").status() == 401
-    expect is_refusal(join_with("ed", join_code), 409, "taken")
-    mia = anonymous().with_login(join_with("mia", join_code))
+    expect send_login("mia").status() == 401
+    expect is_refusal(send_join("ed", join_code), 409, "taken")
+    mia = anonymous().with_login(send_join("mia", join_code))
 
     start(["JOIN_CODE=another-road-2028"])
     expect mia.get("/projects").status() == 200
-    expect is_refusal(join_with("zoe", join_code), 403, "bad_code")
+    expect is_refusal(send_join("zoe", join_code), 403, "bad_code")
   })
 }
 
@@ -134,7 +145,7 @@ test "the server doesn't start with a join code of under 12 characters" {
     }
 
     start(["JOIN_CODE={"é".repeat(12)}"])
-    expect join_with("mia", "é".repeat(12)).status() == 200
+    expect send_join("mia", "é".repeat(12)).status() == 200
   })
 }
 
@@ -143,10 +154,10 @@ test "the join code is in no reply, log or file" {
     since = checkpoint()
     start(["JOIN_CODE={join_code}"])
     replies = [
-      join_with("mia-meyer", join_code),
-      join_with("mia-meyer", join_code),
-      join_with("mia@example.com", join_code),
-      join_with("zoe", "{join_code}!"),
+      send_join("mia-meyer", join_code),
+      send_join("mia-meyer", join_code),
+      send_join("mia@example.com", join_code),
+      send_join("zoe", "{join_code}!"),
       anonymous().post("/join", json.object().put("code", join_code).finish()),
     ]
 
@@ -167,12 +178,6 @@ fn send_change(client: TestClient, old_password: Str, new_password: Str) -> Repl
   client.post("/password", body.finish())
 }
 
-fn send_login(name: Str, password: Str) -> Reply {
-  anonymous().post("/login", json.object().put("name", name).put("password", password).finish())
-}
-
-fn status_for(client: TestClient) -> Int { client.get("/projects").status() }
-
 test "a new password ends the old one and every earlier token, and keeps roles and drafts" {
   with_server(() => {
     (team, name, original) = (Team.new(), "salt-translator", "salt-translator password")
@@ -182,7 +187,7 @@ test "a new password ends the old one and every earlier token, and keeps roles a
     expect send_change(anonymous(), original, "a new password").status() == 401
     expect is_refusal(send_change(earlier[0], "a guess", "a new password"), 403, "bad_password")
     for weak in ["short", "password", "x".repeat(4_097)] {
-      joining = json.object().put("name", "mia").put("password", weak).finish()
+      joining = credentials("mia", weak)
       expect is_refusal(anonymous().post("/join", joining), 400, "bad_password")
       expect is_refusal(send_change(earlier[0], original, weak), 400, "bad_password")
     }
@@ -233,7 +238,7 @@ test "a password is the same with its accent retyped, but not in another case" {
 
 test "repeating an earlier request by its idempotency key gets nobody back in" {
   with_server(() => {
-    login = `{"name":"tam","password":"tam password"}`
+    login = credentials("tam", "tam password")
     _ = anonymous().with_header("idempotency-key", "join").post("/join", login)
     logging_in = anonymous().with_header("idempotency-key", "login")
     tam = anonymous()
@@ -308,10 +313,14 @@ test "whatever fails, a password and its tokens end together, and an acknowledge
   })
 }
 
-// ## Ending every token
+// ## Ending tokens
 
-fn at_address(client: TestClient, address: Str) -> TestClient {
-  client.with_header("x-forwarded-for", address)
+test "a token works until its holder logs out" {
+  with_server(() => {
+    (first, second) = (sign_up("ann"), scenes.log_in("ann"))
+    expect first.post("/logout", "").status() == 204
+    expect first.get("/projects").status() == 401 and second.get("/projects").status() == 200
+  })
 }
 
 test "I can end a stolen token while it's guessing at my password, and then change that" {

@@ -1,39 +1,27 @@
 import tasks
 import server/scenarios { Reply, anonymous }
-import ../scenes { Team, is_refusal, manuscript, proposal, sign_up, with_server }
+import ../scenes { Book, Team, is_refusal, manuscript, proposal, sign_up, texts_in, with_server }
 
 with scenarios
 
-// `feminine` is the address of "Hüterin".
-data Book { team: Team, feminine: Text }
-
-fn Book.new() -> Book {
-  team = Team.new()
-  _ = team.approved("Warden", "Hüter", 1, 40)
-  feminine = team.approved("Warden", "Hüterin", 13, 20)
-  _ = team.veto(team.submit("Warden", "Wärter", 1, 12))
+// The book with "Hüterin" and "Burg" approved too, two longer terms that contain others, and a
+// draft.
+fn settled_book() -> Book {
+  book = Book.new()
+  Book { team, feminine, keep, .. } = book
+  for rendering in [feminine, keep] { expect team.approve(rendering).status() == 200 }
   _ = team.approved("Grey Warden", "Grauer Hüter", 1, 30)
-  _ = team.approved("Keep", "Burg", 1, 40)
   _ = team.reject(team.submit("the Keep", "die Feste", 1, 40))
-  _ = team.submit("Salt Road", "Salzstraße", 1, 40)
   _ = team.draft("Ash", "Asche", 1, 40)
-  Book { team, feminine }
+  book
 }
 
 // ## The glossary
 
-fn glossary_of(team: Team, query: Str) -> Reply {
-  team.translator.get("{team.path}/glossary?{query}")
-}
-
-fn texts_in(page: Reply) -> List<Text> {
-  List.filled_by(page.int_at("renderings.size"), i => page.text_at("renderings.{i}.text"))
-}
-
 test "a chapter's glossary has what a lookup gives for each term" {
   with_server(() => {
-    team = Book.new().team
-    page = glossary_of(team, "chapter=3")
+    team = settled_book().team
+    page = team.glossary("chapter=3")
     expect texts_in(page) == ["Grauer Hüter", "Burg", "Hüter"]
     expect page.int_at("total") == 3 and page.json_at("next") == "null"
     for i, term in ["Grey+Warden", "Keep", "Warden"] {
@@ -41,8 +29,8 @@ test "a chapter's glossary has what a lookup gives for each term" {
         == team.author.get("{team.path}/lookup?term={term}&chapter=3").body
     }
 
-    expect texts_in(glossary_of(team, "chapter=13")) == ["Grauer Hüter", "Burg", "Hüterin"]
-    expect glossary_of(team, "chapter=41").body == `{"renderings":[],"total":0,"next":null}`
+    expect texts_in(team.glossary("chapter=13")) == ["Grauer Hüter", "Burg", "Hüterin"]
+    expect team.glossary("chapter=41").body == `{"renderings":[],"total":0,"next":null}`
   })
 }
 
@@ -57,45 +45,45 @@ test "a lookup and a chapter's glossary show a revision's note, and what it revi
 
     answer = team.author.get("{team.path}/lookup?term=Warden&chapter=3")
     expect answer.text_at("note") == "From the saga" and answer.text_at("revises") == vetoed
-    expect glossary_of(team, "chapter=3").json_at("renderings.0") == answer.body
+    expect team.glossary("chapter=3").json_at("renderings.0") == answer.body
   })
 }
 
 test "a chapter's glossary is paged like a search" {
   with_server(() => {
-    team = Book.new().team
-    first = glossary_of(team, "chapter=3&limit=2")
+    team = settled_book().team
+    first = team.glossary("chapter=3&limit=2")
     expect texts_in(first) == ["Grauer Hüter", "Burg"] and first.int_at("total") == 3
 
-    second = glossary_of(team, "chapter=3&limit=2&from={first.text_at("next")}")
+    second = team.glossary("chapter=3&limit=2&from={first.text_at("next")}")
     expect texts_in(second) == ["Hüter"] and second.int_at("total") == 3
     expect second.json_at("next") == "null"
-    expect glossary_of(team, "chapter=3&limit=3").json_at("next") == "null"
+    expect team.glossary("chapter=3&limit=3").json_at("next") == "null"
 
     for nonsense in ["x", "%00", "x".repeat(10_000)] {
-      expect glossary_of(team, "chapter=3&limit=2&from={nonsense}").body == first.body
+      expect team.glossary("chapter=3&limit=2&from={nonsense}").body == first.body
     }
   })
 }
 
 test "a veto between the pages of a chapter's glossary neither repeats nor skips a term" {
   with_server(() => {
-    team = Book.new().team
+    team = settled_book().team
     for last in 3..12 { _ = team.approved("Keep", "Bergfried", 3, last) }
     for _ in 0..10 {
-      first = glossary_of(team, "chapter=3&limit=2")
+      first = team.glossary("chapter=3&limit=2")
       expect team.veto("{team.path}/renderings/{first.text_at("renderings.1.id")}").text_at("term")
         == "Keep"
-      expect texts_in(glossary_of(team, "chapter=3&from={first.text_at("next")}")) == ["Hüter"]
+      expect texts_in(team.glossary("chapter=3&from={first.text_at("next")}")) == ["Hüter"]
     }
   })
 }
 
 test "a chapter's glossary needs a chapter, and is the same for the whole team and for nobody else" {
   with_server(() => {
-    team = Book.new().team
+    team = settled_book().team
     for query in ["", "chapter=-1", "chapter=one", "chapter=3&limit=201"] {
-      expect glossary_of(team, query).status() == 400
+      expect team.glossary(query).status() == 400
     }
 
     path = "{team.path}/glossary?chapter=3"
@@ -139,7 +127,7 @@ const passage = "The GREY\nWARDEN left the Keep. Ash lay on the Salt Road, "
 
 test "a check finds the chapter's terms in the source, but none that's drafted or rejected" {
   with_server(() => {
-    team = Book.new().team
+    team = settled_book().team
     report = team.check(3, passage)
     expect lines_of(report) == [
       "Grey Warden 1 missing: Grauer Hüter 0",
@@ -158,7 +146,7 @@ test "a check finds the chapter's terms in the source, but none that's drafted o
 
 test "a check finds those terms' renderings in the translation" {
   with_server(() => {
-    team = Book.new().team
+    team = settled_book().team
     translation =
       "Grauer Hüter, verlass die Burg! Auf der SALZSTRASSE nach Burgund wartet des Hüters Magd."
     report = team.check(3, passage, translation)
@@ -184,7 +172,7 @@ fn warden_in(team: Team, chapter: Int, translation: Str) -> Text {
 
 test "a check's verdict goes by the chapter, and follows a veto" {
   with_server(() => {
-    Book { team, feminine } = Book.new()
+    Book { team, feminine, .. } = settled_book()
     expect warden_in(team, 3, "Der Hüter schlief.") == "ok: Hüter 1"
     expect warden_in(team, 3, "Der Torhüter schlief.") == "missing: Hüter 0"
     expect warden_in(team, 3, "Die Hüterin schlief.") == "differs: Hüter 0, Hüterin 1"
@@ -196,13 +184,13 @@ test "a check's verdict goes by the chapter, and follows a veto" {
     expect team.veto(feminine).status() == 200
     expect warden_in(team, 13, "Die Hüterin schlief.") == "refused: Hüter 0, Hüterin 1"
     expect warden_in(team, 13, "Der Hüter schlief.") == "ok: Hüter 1"
-    expect texts_in(glossary_of(team, "chapter=13")) == ["Grauer Hüter", "Burg", "Hüter"]
+    expect texts_in(team.glossary("chapter=13")) == ["Grauer Hüter", "Burg", "Hüter"]
   })
 }
 
 test "a check holds no text against a term if it applies to any term that was found" {
   with_server(() => {
-    (team, translation) = (Book.new().team, "Der Hüter rief den Wärter.")
+    (team, translation) = (settled_book().team, "Der Hüter rief den Wärter.")
     _ = team.approved("Jailer", "Wärter", 1, 40)
     expect lines_of(team.check(3, "The Warden called the Jailer.", translation))
       == ["Jailer 1 ok: Wärter 1", "Warden 1 ok: Hüter 1"]
@@ -232,7 +220,7 @@ test "a check refuses a rejected word even if none applies, and spells the term 
 
 test "a check reads a source that has no spaces, and a translation however it was typed" {
   with_server(() => {
-    (team, source) = (Book.new().team, "灰の番人は眠り続けた。")
+    (team, source) = (settled_book().team, "灰の番人は眠り続けた。")
     _ = team.approved("番人", "Wächter", 1, 40)
     for translation in ["den Wächtern", "Wa\u{308}ch\u{ad}ter"] {
       expect lines_of(team.check(3, source, translation)) == ["番人 1 ok: Wächter 1"]
@@ -244,7 +232,7 @@ test "a check reads a source that has no spaces, and a translation however it wa
 
 test "a check needs a chapter and a source, and is only for the team" {
   with_server(() => {
-    team = Book.new().team
+    team = settled_book().team
     for body in [`{"source":"Keep"}`, `{"chapter":3}`, manuscript(-1, "Keep")] {
       expect team.author.post("{team.path}/check", body).status() == 400
     }
@@ -260,7 +248,7 @@ test "a check needs a chapter and a source, and is only for the team" {
 
 test "a check takes texts of 100,000 characters however they're spelled, and other routes don't" {
   with_server(() => {
-    team = Book.new().team
+    team = settled_book().team
     (wardens, faces) = ("A Warden. ".repeat(10_000), "😀".repeat(100_000))
     expect lines_of(check_escaped(team, wardens, faces)) == ["Warden 10000 missing: Hüter 0"]
     expect check_escaped(team, faces, faces).status() == 200
@@ -357,7 +345,7 @@ test "a text that a check can't tell from one that applies isn't held against an
 
 test "a check changes nothing, and its texts reach no log or file, even if it's refused" {
   with_server(() => {
-    (team, outsider, secret) = (Book.new().team, sign_up("mal"), "spoiler")
+    (team, outsider, secret) = (settled_book().team, sign_up("mal"), "spoiler")
     (since, rows) = (scenarios.checkpoint(), scenarios.stored_rows())
     (path, body) = ("{team.path}/check", manuscript(3, "A Warden's {secret}", "Ein {secret}"))
     replies = [
@@ -392,26 +380,26 @@ test "a check changes nothing, and its texts reach no log or file, even if it's 
 
 test "my own drafts make no difference to a chapter's glossary or to a check" {
   with_server(() => {
-    team = Book.new().team
+    team = settled_book().team
     translation = "Der Vogt verließ die Zinne im Nebel."
-    (page, report) = (glossary_of(team, "chapter=3"), team.check(3, passage, translation))
+    (page, report) = (team.glossary("chapter=3"), team.check(3, passage, translation))
     for (term, text) in [("Warden", "Vogt"), ("the Keep", "die Zinne"), ("housekeeper", "Nebel")] {
       _ = team.draft(term, text, 3, 3)
     }
 
-    expect glossary_of(team, "chapter=3").body == page.body
+    expect team.glossary("chapter=3").body == page.body
     expect team.check(3, passage, translation).body == report.body
   })
 }
 
 test "a check or a chapter's glossary that races with a veto sees all of it or none" {
   with_server(() => {
-    Book { team, feminine } = Book.new()
+    Book { team, feminine, .. } = settled_book()
     (vetoed, line, page) = simulate(only: [], () => {
       tasks.all(
         () => team.veto(feminine),
         () => warden_in(team, 13, "Die Hüterin schlief."),
-        () => glossary_of(team, "chapter=13"),
+        () => team.glossary("chapter=13"),
       )
     })
 

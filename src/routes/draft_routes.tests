@@ -1,6 +1,8 @@
 import tasks
 import server/scenarios
-import ../scenes { Team, is_refusal, proposal, sign_up, with_server, with_small_server }
+import ../scenes {
+  Team, as_rendering, is_refusal, proposal, sign_up, with_server, with_small_server,
+}
 
 with scenarios
 
@@ -119,7 +121,7 @@ test "submitting a draft shows it to the whole project, and fixes its words" {
   with_server(() => {
     team = Team.new()
     draft = team.draft("Warden", "Wächter", 1, 9)
-    rendering = draft.replace("/drafts/", "/renderings/")
+    rendering = as_rendering(draft)
     expect is_refusal(team.author.get(rendering), 404, "not_found")
     expect is_refusal(team.editor.post("{draft}/submit", ""), 403, "wrong_role")
 

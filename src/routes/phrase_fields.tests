@@ -2,6 +2,7 @@
 import json
 import random
 import server/scenarios { Reply }
+import ../picks { one_of }
 import ../scenes { Team, is_refusal, proposal, with_server }
 
 with scenarios
@@ -59,8 +60,8 @@ test "a new phrase is accepted just when it shows something, on one line" (seed:
     for _ in 0..30 {
       var phrase = ""
       for _ in 0..=rng.below(4) {
-        kind = [unseen[..], unseen, unseen, unseen, seen, line_ends][rng.below(6)].char_list()
-        phrase.push_char(kind[rng.below(kind.size)])
+        kind = one_of(edit rng, [unseen[..], unseen, unseen, unseen, seen, line_ends])
+        phrase.push_char(one_of(edit rng, kind.char_list()))
       }
 
       is_fair = phrase.chars.any(c => seen.chars.has(c))

@@ -1,5 +1,5 @@
 import server/scenarios { anonymous }
-import ../scenes { Team, is_refusal, log_in, sign_up, with_server }
+import ../scenes { Team, is_refusal, sign_up, with_server }
 
 with scenarios
 
@@ -25,14 +25,6 @@ test "my projects are listed a page at a time" {
     expect second.json_at("next") == "null"
     expect ids.all(id => first.contains(id) or second.text_at("projects.0.id") == id)
     for limit in [0, 201] { expect ann.get("/projects?limit={limit}").status() == 400 }
-  })
-}
-
-test "a token works until its holder logs out" {
-  with_server(() => {
-    (first, second) = (sign_up("ann"), log_in("ann"))
-    expect first.post("/logout", "").status() == 204
-    expect first.get("/projects").status() == 401 and second.get("/projects").status() == 200
   })
 }
 

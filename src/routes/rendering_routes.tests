@@ -1,7 +1,9 @@
 import json
 import tasks
 import server/scenarios { Reply }
-import ../scenes { Team, id_of, is_refusal, proposal, selection, sign_up, with_server }
+import ../scenes {
+  Book, Team, as_rendering, id_of, is_refusal, proposal, selection, sign_up, texts_in, with_server,
+}
 
 with scenarios
 
@@ -14,7 +16,7 @@ test "only an editor approves, and only what has been submitted" {
     }
 
     draft = team.draft("Warden", "Hüter", 1, 2)
-    expect is_refusal(team.approve(draft.replace("/drafts/", "/renderings/")), 404, "not_found")
+    expect is_refusal(team.approve(as_rendering(draft)), 404, "not_found")
 
     expect team.approve(rendering).text_at("approved.by") == "salt-editor"
     expect team.author.get(rendering).text_at("status") == "approved"
@@ -137,7 +139,7 @@ test "only an author vetoes, the team sees why, and it's final" {
 test "vetoing a draft is refused just as vetoing nothing is" {
   with_server(() => {
     team = Team.new()
-    of_draft = team.veto(team.draft("Warden", "Wächter", 1, 9).replace("/drafts/", "/renderings/"))
+    of_draft = team.veto(as_rendering(team.draft("Warden", "Wächter", 1, 9)))
     of_nothing = team.veto("{team.path}/renderings/{"0".repeat(32)}")
     expect of_draft.status() == 404 and of_nothing.status() == 404
     expect of_draft.body == of_nothing.body
@@ -231,7 +233,7 @@ test "only an editor rejects, and not what has been vetoed" {
 test "rejecting a draft is refused just as rejecting nothing is" {
   with_server(() => {
     team = Team.new()
-    of_draft = team.reject(team.draft("Keep", "Burg", 1, 40).replace("/drafts/", "/renderings/"))
+    of_draft = team.reject(as_rendering(team.draft("Keep", "Burg", 1, 40)))
     of_nothing = team.reject("{team.path}/renderings/{"0".repeat(32)}")
     expect of_draft.status() == 404 and of_nothing.status() == 404
     expect of_draft.body == of_nothing.body
@@ -301,7 +303,7 @@ fn found_by(team: Team, query: Str) -> List<Text> {
   var texts = List<Text>(), totals = List<Int>(), cursor = ""
   loop {
     page = team.author.get("{team.path}/renderings?{query}&limit=2&from={cursor}")
-    for i in 0..page.int_at("renderings.size") { texts.push(page.text_at("renderings.{i}.text")) }
+    texts += texts_in(page)
     totals.push(page.int_at("total"))
     if page.json_at("next") == "null" { break }
     cursor = page.text_at("next")
@@ -348,42 +350,10 @@ test "a search finds part of a term or of a text, but not of a note or of both t
 
 // ## Approving a list
 
-// Each text is a rendering's address.
-data Book {
-  team: Team,
-  approved: Text,
-  feminine: Text,
-  keep: Text,
-  road: Text,
-  vetoed: Text,
-  rejected: Text,
-}
-
-fn Book.new() -> Book {
-  team = Team.new()
-  book = Book {
-    team,
-    approved: team.approved("Warden", "Hüter", 1, 40),
-    feminine: team.submit("Warden", "Hüterin", 13, 20),
-    keep: team.submit("Keep", "Burg", 1, 40),
-    road: team.submit("Salt Road", "Salzstraße", 1, 40),
-    vetoed: team.submit("Warden", "Wärter", 1, 12),
-    rejected: team.submit("Keep", "Feste", 1, 10),
-  }
-
-  expect team.veto(book.vetoed).status() == 200 and team.reject(book.rejected).status() == 200
-  book
-}
-
 fn status_of(team: Team, rendering: Str) -> Text { team.editor.get(rendering).text_at("status") }
 
 // All of the project's renderings, with their histories.
 fn everything_in(team: Team) -> Text { team.editor.get("{team.path}/renderings").body }
-
-fn texts_in_chapter(team: Team, chapter: Int) -> List<Text> {
-  page = team.author.get("{team.path}/glossary?chapter={chapter}")
-  List.filled_by(page.int_at("total"), i => page.text_at("renderings.{i}.text"))
-}
 
 // Whether a reply has just these renderings as approved, and these as skipped with their errors.
 fn has_outcome(reply: Reply, approved: [Text], skipped: [(Text, Text)] = []) -> Bool {
@@ -412,8 +382,10 @@ test "an editor approves a list of renderings, which then apply and can be vetoe
       }
 
       expect status_of(team, road) == "submitted"
-      expect texts_in_chapter(team, 3) == ["Burg", "Hüter"]
-      expect texts_in_chapter(team, 15) == ["Burg", "Hüterin"]
+      for (chapter, warden) in [(3, "Hüter"), (15, "Hüterin")] {
+        page = team.glossary("chapter={chapter}")
+        expect texts_in(page) == ["Burg", warden] and page.int_at("total") == 2
+      }
     }
 
     expect team.veto(feminine).status() == 200 and team.applies("Warden", 15) == "Hüter"
