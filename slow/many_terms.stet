@@ -5,10 +5,10 @@
 //
 //     PROGRAM=tmp/main DATA=$(mktemp -d) URL=http://127.0.0.1:8080 stet run slow/many_terms.stet
 import exec
-import json
 import tasks
-import web
-import ../test/built_server { Matches, Saved, make_many, sign_up, start, timed, timed_check }
+import ../test/built_server {
+  Matches, Saved, Team, longest_note, make_many, proposal, start, timed, timed_check,
+}
 
 const glossary_limit = 50_000
 
@@ -21,24 +21,13 @@ fn term_of(n: Int) -> Text {
 // They begin alike, so that they're slow to tell apart.
 fn text_of(n: Int) -> Text { "𠀀".repeat(199) + term_of(n) }
 
-fn approved(translator: web.Client, editor: web.Client, project: Str, n: Int) -> Text {
-  body = json.object()
-    .put("term", term_of(n))
-    .put("text", text_of(n))
-    .put("note", "𝄞".repeat(2_000))
-    .object("scope", json.object().put("first", 1).put("last", 40))
-  id = translator.post_json<Saved>("/projects/{project}/drafts", body.finish()).id
-  _ = translator.post_json<Saved>("/projects/{project}/drafts/{id}/submit", `{}`)
-  editor.post_json<Saved>("/projects/{project}/renderings/{id}/approve", `{}`).id
-}
+fn body_of(n: Int) -> Text { proposal(term_of(n), text_of(n), 1, 40, longest_note) }
 
 fn main() {
   var server = start()
-  (editor, translator) = (sign_up("ed"), sign_up("tam"))
-  new_project = `{"title":"The Salt Road","language":"Chinese","role":"editor"}`
-  project = editor.post_json<Saved>("/projects", new_project).id
-  _ = editor.post_json<Saved>("/projects/{project}/members", `{"name":"tam","role":"translator"}`)
-  _ = timed("fill", () => make_many(glossary_limit, n => approved(translator, editor, project, n)))
+  team = Team.new()
+  Team { project, editor, translator, .. } = team
+  _ = timed("fill", () => make_many(glossary_limit, n => team.approved(body_of(n))))
 
   glossary: Url = "/projects/{project}/glossary?chapter=3&limit=200"
   if timed("glossary", () => editor.get_json<Matches>(glossary)).total != glossary_limit {

@@ -34,6 +34,55 @@ pub fn sign_up(name: Str) -> web.Client {
   client
 }
 
+// Returns the id of a new project, on which its owner has this role.
+pub fn new_project(owner: web.Client, role: Str) -> Text {
+  body = json.object().put("title", "The Salt Road").put("language", "German").put("role", role)
+  owner.post_json<Saved>("/projects", body.finish()).id
+}
+
+// A project's id, and its people: ed, who owns it, tam and ada.
+pub data Team {
+  project: Text,
+  editor: web.Client,
+  translator: web.Client,
+  translator_id: Text,
+  author: web.Client,
+}
+
+pub fn Team.new() -> Team {
+  (editor, translator, author) = (sign_up("ed"), sign_up("tam"), sign_up("ada"))
+  project = new_project(editor, "editor")
+  tam = editor.post_json<Saved>("/projects/{project}/members", `{"name":"tam","role":"translator"}`)
+  _ = editor.post_json<Saved>("/projects/{project}/members", `{"name":"ada","role":"author"}`)
+  Team { project, editor, translator, translator_id: tam.id, author }
+}
+
+pub const longest_note = "𝄞".repeat(2_000)
+
+// A draft's body.
+pub fn proposal(term: Str, text: Str, first: Int, last: Int, note: Str = "") -> Text {
+  scope = json.object().put("first", first).put("last", last)
+  json.object()
+    .put("term", term)
+    .put("text", text)
+    .put("note", note)
+    .object("scope", scope)
+    .finish()
+}
+
+// Each of these takes a draft's body one step further than the last, and returns its id.
+pub fn Team.draft(self, body: Str) -> Text {
+  @translator.post_json<Saved>("/projects/{@project}/drafts", body).id
+}
+
+pub fn Team.submit(self, body: Str) -> Text {
+  @translator.post_json<Saved>("/projects/{@project}/drafts/{@draft(body)}/submit", `{}`).id
+}
+
+pub fn Team.approved(self, body: Str) -> Text {
+  @editor.post_json<Saved>("/projects/{@project}/renderings/{@submit(body)}/approve", `{}`).id
+}
+
 // Has several tasks share the numbers below `count`, and returns the ids in that order.
 pub fn make_many<E>(count: Int, make: concurrent fn(Int) -> Text fails E) -> List<Text> {
   share = count / workers

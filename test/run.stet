@@ -4,7 +4,9 @@ import exec
 import json { Json }
 import unix
 import web
-import ./built_server { Matches, Saved, make_many, sign_up, start, timed, timed_check }
+import ./built_server {
+  Matches, Saved, Team, longest_note, make_many, proposal, start, timed, timed_check,
+}
 
 const glossary_limit = 50_000
 const term_limit = 5_000
@@ -15,18 +17,8 @@ fn term_of(n: Int) -> Text { "É".repeat(198) + (n / term_limit).zero_pad(2) }
 fn text_of(n: Int) -> Text { "Ü".repeat(195) + n.zero_pad(5) }
 
 // Rendering number n covers the chapters from n on, so each is narrower than the one before.
-fn draft(translator: web.Client, project: Str, n: Int) -> Text {
-  body = json.object()
-    .put("term", term_of(n))
-    .put("text", text_of(n))
-    .put("note", "𝄞".repeat(2_000))
-    .object("scope", json.object().put("first", n).put("last", last_chapter))
-  translator.post_json<Saved>("/projects/{project}/drafts", body.finish()).id
-}
-
-fn submit(translator: web.Client, project: Str, n: Int) -> Text {
-  id = draft(translator, project, n)
-  translator.post_json<Saved>("/projects/{project}/drafts/{id}/submit", `{}`).id
+fn body_of(n: Int) -> Text {
+  proposal(term_of(n), text_of(n), n, last_chapter, longest_note)
 }
 
 data Approvals is Json { approved: List<Text> }
@@ -46,14 +38,11 @@ fn approve_all(editor: web.Client, project: Str, ids: [Text]) -> Duration {
 
 fn main() {
   var server = start()
-  (editor, translator, author) = (sign_up("ed"), sign_up("tam"), sign_up("ada"))
-  new_project = `{"title":"The Salt Road","language":"German","role":"editor"}`
-  project = editor.post_json<Saved>("/projects", new_project).id
-  _ = editor.post_json<Saved>("/projects/{project}/members", `{"name":"tam","role":"translator"}`)
-  _ = editor.post_json<Saved>("/projects/{project}/members", `{"name":"ada","role":"author"}`)
+  team = Team.new()
+  Team { project, editor, translator, author, .. } = team
 
-  ids = timed("fill", () => make_many(glossary_limit, n => submit(translator, project, n)))
-  drafts = make_many(draft_limit, n => draft(translator, project, glossary_limit + n))
+  ids = timed("fill", () => make_many(glossary_limit, n => team.submit(body_of(n))))
+  drafts = make_many(draft_limit, n => team.draft(body_of(glossary_limit + n)))
   last_draft = timed("search drafts", () => translator.get("/projects/{project}/drafts?q=59999"))
   if not last_draft.text().contains(drafts[draft_limit - 1]) { panic("a draft wasn't found") }
 
@@ -109,7 +98,7 @@ fn main() {
     () => author.post_json<Saved>("/projects/{project}/renderings/{narrowest}/veto", `{}`),
   )
 
-  why = json.object().put("reason", "𝄞".repeat(2_000)).finish()
+  why = json.object().put("reason", longest_note).finish()
   _ = timed(
     "reject",
     () => editor.post_json<Saved>("/projects/{project}/renderings/{middle}/reject", why),
